@@ -1,0 +1,88 @@
+// Handles one connection. A reply ends with an empty line, and is sent once its change is on disk.
+import error
+import net
+import server/listener
+import ./explorers { Name }
+import ./refusal { Refusal }
+import ./sign_in
+
+const max_line_size = 256
+
+pub const options: listener.Options = listener.Options {
+  idle_timeout: 5m,
+  shutdown_timeout: 4s,
+  files_per_connection: 0,
+  memory_per_connection: 256 << 10,
+}
+
+const greeting = """
+  CITY UNDER THE DUNES
+  A city lies under this sand, and there is far too much of it to dig.
+  Type: join NAME    or, if you have been here before: resume KEY
+  """
+
+pub fn handle_connection(edit connection: listener.Connection) {
+  reply(edit connection, greeting)
+  _ = admit(edit connection)
+}
+
+// Returns who the player is, or none if the connection should end.
+fn admit(edit connection: listener.Connection) -> Name? {
+  loop {
+    connection.mark_idle()
+    line = connection.read_line(max_line_size).utf8_lossy().lower_ascii()
+    {
+      match line.words().list() {
+        [] => {}
+        ["join", word] => {
+          name = Name.of(word) else fail Refusal.bad_name
+          key = sign_in.join(name, connection.source())
+          connection.send("Welcome, {name}. To come back, keep this line: resume {key}\n")
+          return name
+        }
+        ["resume", key] => {
+          name = sign_in.resume(key, connection.socket)
+          connection.send("Welcome back, {name}.\n")
+          return name
+        }
+        ["join", ..] => fail Refusal.bad_name
+        ["resume", ..] => fail Refusal.wrong_key
+        ["help"] => reply(edit connection, greeting)
+        // The client may be speaking another protocol, so its later lines mustn't be run.
+        else => {
+          reply(edit connection, "! Begin with join NAME or resume KEY. Goodbye.")
+          return none
+        }
+      }
+    } catch e {
+      match e {
+        Refusal(refusal) => reply(edit connection, "! {refusal.message}")
+        error.Error(failure) => reply(edit connection, report_unsaved(failure))
+        listener.EndReason(reason) => fail reason
+      }
+    }
+  }
+}
+
+fn reply(edit connection: listener.Connection, text: Str) { connection.send("{text}\n\n") }
+
+fn report_unsaved(failure: error.Error) -> Text {
+  Log.line("can't save a change: {failure}")
+  if failure.had_no_effect() {
+    return "! That couldn't be saved, so it didn't happen. Try again later."
+  }
+
+  "! That may not have been saved. Check before you try again."
+}
+
+pub fn send_goodbye(socket: net.Conn, reason: listener.EndReason) {
+  farewell = match reason {
+    :full => "The server is full."
+    :draining => "The server is stopping."
+    :idle => "You have been quiet for a long time."
+    :too_long => "That line is too long."
+    :stopped(_) | :closed | :aborted => return
+  }
+
+  _ = Net.write(socket, "! {farewell} Goodbye.\n\n")
+}
