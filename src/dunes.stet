@@ -6,7 +6,7 @@
 import random
 import ./grid { Direction, Spot }
 
-// The depth that the wind leaves between dunes. Only a fence makes it dig deeper.
+// The depth that the wind leaves between dunes. It takes a fence to bare the ground.
 pub const plain_depth = 3
 
 const spacing = 16

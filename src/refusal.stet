@@ -6,4 +6,6 @@ pub table Refusal | message: Str {
   too_many_joins  | "Too many explorers have joined from your address. Try again later."
   wrong_key       | "No explorer has that key."
   too_many_keys   | "Too many wrong keys have come from your address. Try again later."
+  spot_fenced     | "Somebody else's fence stands there."
+  no_fence        | "You have no fence there."
 }
