@@ -26,6 +26,8 @@ pub table Building | clearance: Size | entrance: Str | room: Str {
 // Where the search begins. It's in the atlas from the start.
 pub const landmark = Building.watchtower
 
+pub fn Building.is_open_under(self, depth: Size) -> Bool { depth <= @clearance }
+
 pub fn Building.letter(self) -> Text { @name.first_bytes(1).upper_ascii() }
 
 pub fn Building.title(self) -> Text { "{@letter()}{@name[1..]}" }

@@ -37,6 +37,12 @@ pub fn Spot.moved(self, direction: Direction, paces: Int) -> Spot {
   wrapped(@x + direction.east_step * paces, @y + direction.south_step * paces)
 }
 
+// The square of spots around this one, row by row.
+pub fn Spot.within(self, radius: u8) -> List<Spot> {
+  side = 2 * Int(radius) + 1
+  List.filled_by(side * side, i => wrapped(@x - radius + i % side, @y - radius + i / side))
+}
+
 // The shortest way to another spot. When both ways round are as long, it's west or north.
 pub fn Spot.offset_to(self, other: Spot) -> Offset {
   claim wrapped(@x + result.east, @y + result.south) == other

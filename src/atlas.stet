@@ -1,0 +1,80 @@
+// All that the explorers know about the city, and what follows from it. It never sees the city.
+import ./buildings { Building }
+import ./clues { Clue }
+import ./explorers { Name }
+import ./grid { Spot }
+import ./streets { Street }
+
+// Nobody had to find the landmark.
+pub data Find { door: Spot, finder: Name? }
+
+pub type Atlas {
+  pub readonly finds: Map<Building, Find> = Map(),
+  pub readonly clues: List<Clue> = [],
+  pub readonly streets: List<Street> = [],
+  pub readonly searched: Set<Spot> = Set(),  // ground that somebody has seen bare
+}
+  // **A discovery is never erased.**
+  claim every method { @keeps(old self) }
+
+pub fn Atlas.new() -> Atlas { Atlas {} }
+
+pub fn Atlas.keeps(self, earlier: Atlas) -> Bool {
+  earlier.finds.all((building, find) => @finds.get(building) == find)
+    and earlier.clues.all(clue => @clues.has(clue))
+    and earlier.streets.all(street => @streets.has(street))
+    and @searched.has_all(earlier.searched)
+}
+
+// ## Adding to it. Those that return a Bool say whether the discovery is new.
+
+pub fn Atlas.add_find(edit self, building: Building, find: Find) -> Bool {
+  if @finds.has(building) { return false }
+  @finds[building] = find
+  true
+}
+
+pub fn Atlas.add_clue(edit self, clue: Clue) { @clues.push_unique(clue) }
+
+pub fn Atlas.add_street(edit self, street: Street) -> Bool {
+  if @streets.has(street) { return false }
+  @streets.push(street)
+  true
+}
+
+pub fn Atlas.add_searched(edit self, spots: [Spot]) { @searched.extend(spots) }
+
+// ## Drawing conclusions
+
+pub fn Atlas.is_complete(self) -> Bool { @finds.size == Building.all.size }
+
+pub fn Atlas.clues_about(self, building: Building) -> List<Clue> {
+  @clues.filter(clue => clue.subject == building)
+}
+
+pub fn Atlas.allows(self, building: Building, spot: Spot) -> Bool {
+  if @finds.get(building) is some(find) { return find.door == spot }
+  not @searched.has(spot) and @clues.all(clue => clue.subject != building or @fits(clue, spot))
+}
+
+fn Atlas.fits(self, clue: Clue, spot: Spot) -> Bool {
+  anchor = @finds.get(clue.anchor) else return true
+  clue.holds(anchor.door, spot)
+}
+
+// Every spot where the building's door could be.
+pub fn Atlas.sites(self, building: Building) -> List<Spot> {
+  claim every spot: Spot { result.has(spot) == @allows(building, spot) }
+
+  grid.all_spots().filter(spot => @allows(building, spot))
+}
+
+// Doors open onto streets, so a site on one that's charted is a good bet. The other sites stay
+// possible, since they may be on a street that isn't.
+pub fn Atlas.is_on_street(self, spot: Spot) -> Bool { @streets.any(street => street.has(spot)) }
+
+// The site in the thick of the others, and on a charted street if any of them is.
+pub fn Atlas.likeliest(self, sites: [Spot]) -> Spot? {
+  possible = Set.of(sites)
+  sites.max_by(site => (@is_on_street(site), site.within(2).count(near => possible.has(near))))
+}

@@ -1,0 +1,104 @@
+// The sand, the city under it and what's known of that. The city is private to this module, so no
+// reply can give away more of it than has been discovered.
+import random
+import ./atlas { Atlas, Find }
+import ./buildings { Building }
+import ./city { City }
+import ./desert { Desert }
+import ./explorers { Name }
+import ./fences { Fence }
+import ./grid { Spot }
+import ./streets { Street }
+
+// An explorer sees this far to each side.
+pub const sight = 6
+
+pub type World { pub readonly desert: Desert, pub readonly atlas: Atlas, city: City }
+  claim is_faithful(@atlas, @city)
+  // **Sand is only moved.**
+  claim every method { @desert.sand.total() == old @desert.sand.total() }
+  // **A discovery is never erased,** and the city never changes under it.
+  claim every method { @atlas.keeps(old @atlas) and @city == old @city }
+
+fn is_faithful(known: Atlas, real: City) -> Bool {
+  known.finds.all((building, find) => find.door == real.door(building))
+    and known.clues.all(clue => real.inscriptions.has(clue))
+    and Building.all.all(
+      building => known.finds.has(building) or not known.searched.has(real.door(building))
+    )
+}
+
+pub proof fn real_site_stays_possible(world: World, building: Building) {
+  // **The atlas never rules out the place where a building really is.**
+  claim world.atlas.sites(building).has(world.city.door(building))
+}
+
+pub fn World.new(seed: u64) -> World {
+  var rng = random.new(seed)
+  buried = City(edit rng)
+  var known = Atlas()
+  _ = known.add_find(buildings.landmark, Find {
+    door: buried.door(buildings.landmark),
+    finder: none,
+  })
+
+  World { desert: Desert(edit rng), atlas: known, city: buried }
+}
+
+// Where new explorers start.
+pub fn World.camp(self) -> Spot { @city.door(buildings.landmark) }
+
+pub fn World.plant(edit self, owner: Name, spot: Spot) -> Fence? { @desert.plant(owner, spot) }
+
+pub fn World.pull(edit self, owner: Name, spot: Spot) { @desert.pull(owner, spot) }
+
+pub fn World.pass_hour(edit self) { @desert.pass_hour() }
+
+pub type Discovery = building(Building, Spot) | street(Street)
+
+// Puts all that can be seen from a spot in the atlas, and returns what's new.
+pub fn World.survey(edit self, surveyor: Name, from: Spot) -> List<Discovery> {
+  in_sight = from.within(sight)
+  discoveries = @find_doors(surveyor, in_sight)
+  bare = in_sight.filter(spot => @desert.sand.depth(spot) == 0)
+  @atlas.add_searched(bare)
+  discoveries + @chart_streets(bare)
+}
+
+fn World.is_open(self, building: Building) -> Bool {
+  building.is_open_under(@desert.sand.depth(@city.door(building)))
+}
+
+fn World.find_doors(edit self, finder: Name, in_sight: [Spot]) -> List<Discovery> {
+  // No open door is overlooked, or the atlas would take its spot for empty ground.
+  claim every building in Building.all {
+    if @is_open(building) and in_sight.has(@city.door(building)) { @atlas.finds.has(building) }
+  }
+
+  visible =
+    Building.all.filter(building => @is_open(building) and in_sight.has(@city.door(building)))
+  var discoveries = List<Discovery>()
+  for done, building in visible {
+    invariant is_faithful(@atlas, @city)
+    invariant every earlier in visible[..done] { @atlas.finds.has(earlier) }
+
+    door = @city.door(building)
+    if @atlas.add_find(building, Find { door, finder }) {
+      discoveries.push(:building(building, door))
+    }
+  }
+
+  discoveries
+}
+
+// One paving stone is enough to chart a whole street.
+fn World.chart_streets(edit self, bare: [Spot]) -> List<Discovery> {
+  var discoveries = List<Discovery>()
+  for street in @city.streets {
+    if bare.any(spot => street.has(spot)) and @atlas.add_street(street) {
+      discoveries.push(:street(street))
+    }
+  }
+
+  discoveries
+}
