@@ -1,4 +1,5 @@
 // All that the explorers know about the city, and what follows from it. It never sees the city.
+import server/store
 import ./buildings { Building }
 import ./clues { Clue }
 import ./explorers { Name }
@@ -16,6 +17,8 @@ pub type Atlas {
 }
   // **A discovery is never erased.**
   claim every method { @keeps(old self) }
+
+pub Atlas is store.Row
 
 pub fn Atlas.new() -> Atlas { Atlas {} }
 

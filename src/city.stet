@@ -1,6 +1,7 @@
 // The city as it really is. It's made once, and saved, so that no later release can move a building
 // out from under its inscriptions.
 import random
+import server/store
 import ./buildings { Building }
 import ./clues { Clue, Place, Wear }
 import ./grid { Spot }
@@ -20,6 +21,8 @@ pub type City {
   claim every clue in @inscriptions {
     clue.holds(@doors[Int(clue.anchor)], @doors[Int(clue.subject)])
   }
+
+pub City is store.Row
 
 pub fn City.new(edit rng: random.Rng) -> City {
   plan = streets.lay_out(edit rng)

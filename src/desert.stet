@@ -1,5 +1,6 @@
 // The wind, and what it does to the sand each hour. Nothing here knows about the city.
 import random
+import server/store
 import ./dunes { Dune }
 import ./explorers { Name }
 import ./fences { Fence }
@@ -26,6 +27,8 @@ pub type Desert {
 }
   // **Sand is only moved.**
   claim every method { @sand.total() == old @sand.total() }
+
+pub Desert is store.Row
 
 pub fn Desert.new(edit rng: random.Rng) -> Desert {
   scattered = dunes.scatter(edit rng)

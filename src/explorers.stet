@@ -1,6 +1,34 @@
 // One player's explorer.
+import ./grid { Spot }
+
+pub const max_paces = 40
+pub const paces_per_hour = 8
 
 // Other players see a name, so it can't hold anything that would pass for the server's own words.
 pub type Name = Text where 2 <= it.size <= 16 and it.bytes.all(byte => byte is 'a'..='z')
 
-pub data Explorer { key_hash: [u8; 32] }
+// `paces` is how many were left in the hour `acted_at`, when the explorer last did something.
+pub data Explorer { key_hash: [u8; 32], spot: Spot, acted_at: Size, paces: Size = max_paces }
+
+pub fn Explorer.paces_at(self, hour: Size) -> Size {
+  min(@paces + (hour - @acted_at) * paces_per_hour, max_paces)
+}
+
+pub fn Explorer.act_at(edit self, hour: Size) {
+  @paces = @paces_at(hour)
+  @acted_at = hour
+}
+
+// Takes one pace, or returns false if the explorer has arrived or is too tired.
+pub fn Explorer.step_toward(edit self, goal: Spot) -> Bool {
+  if @spot == goal or @paces == 0 { return false }
+  way = @spot.offset_to(goal)
+  @spot = if way.east.abs() > way.south.abs() {
+    @spot.moved(:east, way.east.sign())
+  } else {
+    @spot.moved(:south, way.south.sign())
+  }
+
+  @paces -= 1
+  true
+}

@@ -1,11 +1,11 @@
 // These tests run the real main on a simulated network, disk and clock.
 import tasks
-import server/scenarios { checkpoint, power_loss, send_sigterm, start, write_bytes }
+import server/scenarios { checkpoint, power_loss, send_sigterm, start, wait, write_bytes }
 
 with scenarios
 
 fn with_server(scenario: fn()) {
-  scenarios.run(main, settings: ["--listen", "127.0.0.1:8090"], scenario)
+  scenarios.run(main, settings: ["--listen", "127.0.0.1:8090", "--seed", "1"], scenario)
 }
 
 // Sends a line on the named connection, which stays open, and returns what comes back.
@@ -64,5 +64,21 @@ test "a shutdown says goodbye, and doesn't wait for an idle player" {
     expect since.exit_codes() == [0]
     expect checkpoint().at - since.at < 1000
     expect receive("ann") == "! The server is stopping. Goodbye.\n\n"
+  })
+}
+
+test "hours pass by themselves, and a restart loses neither them nor a walk" {
+  with_server(() => {
+    resume = join("ann")
+    expect send("ann", "dig").starts_with("! That isn't a command.")
+    wait(16s)
+    walked = send("ann", "e 3")
+    expect walked.contains("Day 1, 03:00.")
+
+    power_loss()
+    start([])
+    _ = send("later", resume)
+    expect send("later", "look") == walked.cut('\n').1
+    expect write_bytes("later", "quit\r\n", 1s).is_closed()
   })
 }

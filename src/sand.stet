@@ -1,7 +1,10 @@
 // How deep the sand lies, in feet. The only way to change that is to move a foot somewhere else.
+import server/store
 import ./grid { Spot }
 
 pub type Sand { pub readonly depths: List<Size> } where depths.size == grid.area
+
+pub Sand is store.Row
 
 pub fn Sand.new(take depths: List<Size>) -> Sand {
   require depths.size == grid.area

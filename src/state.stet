@@ -2,19 +2,29 @@
 import server/saved_state
 import server/store
 import ./explorers { Explorer, Name }
+import ./grid { Spot }
 import ./refusal { Refusal }
+import ./world { World }
 
 const max_explorers = 10_000
 
-pub data ExplorerIndexes { key_hash: store.Index<[u8; 32]> }
+// An explorer who has done nothing for longer than this is left off the maps.
+const active_hours = 72
+
+// The World is a table's only row, so that a change which leaves it alone doesn't write it.
+const world_key = 0
+
+pub data ExplorerIndexes { key_hash: store.Index<[u8; 32]>, acted_at: store.Index<Int> }
 
 pub ExplorerIndexes is store.Indexes<Name, Explorer> {
   fn add_keys(edit self, _name: Name, explorer: Explorer) {
     @key_hash.add_unique(explorer.key_hash)
+    @acted_at.add(explorer.acted_at)
   }
 }
 
 pub type State {
+  worlds: store.Table<Int, World> = store.Table(max_rows: 1),
   pub explorers: store.Table<Name, Explorer, store.InMemory, ExplorerIndexes> =
     store.Table(max_rows: max_explorers),
 }
@@ -23,14 +33,78 @@ pub State is store.Tables
 
 pub const database = saved_state.Database<State>.new()
 
+pub fn State.new() -> State { State {} }
+
 pub State is saved_state.Stored {
-  fn rules(_before: State, _after: State, edit _tx: saved_state.Tx) {}
+  // A World's own methods are proved to keep these rules. This stops another taking its place.
+  fn rules(before: State, after: State, edit tx: saved_state.Tx) {
+    sand_is_kept = after.worlds.all_changes(before.worlds, (_, earlier, later) => {
+      was = earlier else return true
+      later is some(now) and now.desert.sand.depths.sum() == was.desert.sand.depths.sum()
+    })
+
+    tx.guard_rule("the total of sand never changes", sand_is_kept)
+
+    atlas_is_kept = after.worlds.all_changes(before.worlds, (_, earlier, later) => {
+      was = earlier else return true
+      later is some(now) and now.atlas.keeps(was.atlas)
+    })
+
+    tx.guard_rule("a discovery is never erased", atlas_is_kept)
+  }
 }
+
+// ## The world
+
+// Makes the world, unless there already is one.
+pub fn State.begin(edit self, seed: u64) {
+  if not @worlds.has(world_key) { @worlds.insert(world_key, World(seed)) }
+}
+
+pub fn State.world(self) -> World {
+  @worlds.get(world_key) else panic("the world is made before anyone connects")
+}
+
+pub fn State.save_world(edit self, take changed: World) {
+  if @worlds.read(world_key, saved => saved == changed) != true { @worlds.put(world_key, changed) }
+}
+
+// Every explorer keeps watch, even while their player is away. If several see something at once,
+// the credit goes to the one who acted last.
+pub fn State.pass_hour(edit self) {
+  var next = @world()
+  next.pass_hour()
+
+  var surveyed = Set<Spot>()
+  for row in @explorers.all_by(it => it.acted_at).reversed() {
+    spot = row.value().spot
+    if surveyed.add(spot) { _ = next.survey(row.key(), spot) }
+  }
+
+  @save_world(next)
+}
+
+// ## Explorers
 
 pub fn State.join(edit self, name: Name, key_hash: [u8; 32]) {
   if @explorers.has(name) { fail Refusal.name_taken }
   if @explorers.size() >= max_explorers { fail Refusal.camp_full }
-  @explorers.insert(name, Explorer { key_hash })
+  current = @world()
+  @explorers.insert(name, Explorer {
+    key_hash,
+    spot: current.camp(),
+    acted_at: current.desert.hour,
+  })
+}
+
+pub fn State.explorer(self, name: Name) -> Explorer {
+  @explorers.get(name) else panic("an explorer is never removed")
+}
+
+// The most recently active come first.
+pub fn State.active_explorers(self, hour: Size) -> List<(Name, Spot)> {
+  recent = @explorers.all_by(it => it.acted_at).from(hour - active_hours).reversed().to_list()
+  recent.map(((name, explorer)) => (name, explorer.spot))
 }
 
 pub fn State.owner_of_key(self, key_hash: [u8; 32]) -> Name? {

@@ -2,11 +2,19 @@
 import error
 import net
 import server/listener
+import server/rate
+import server/rules
+import ./actions
 import ./explorers { Name }
+import ./protocol
+import ./queries
 import ./refusal { Refusal }
 import ./sign_in
+import ./state { database }
 
 const max_line_size = 256
+const signed_in_idle_timeout = 1h
+const requests = rate.Rate { name: "requests", n: 20, burst: 200 }
 
 pub const options: listener.Options = listener.Options {
   idle_timeout: 5m,
@@ -23,7 +31,37 @@ const greeting = """
 
 pub fn handle_connection(edit connection: listener.Connection) {
   reply(edit connection, greeting)
-  _ = admit(edit connection)
+  name = admit(edit connection) else return
+  connection.idle_timeout = signed_in_idle_timeout
+  reply(edit connection, "{queries.look(database.state(), name)}\nType help to learn how to play.")
+  play(edit connection, name)
+}
+
+fn play(edit connection: listener.Connection, name: Name) {
+  loop {
+    connection.mark_idle()
+    line = connection.read_line(max_line_size)
+    answer = respond(name, line.utf8_lossy()) catch e {
+      match e {
+        Refusal(refusal) => "! {refusal.message}"
+        error.Error(failure) => report_unsaved(failure)
+      }
+    }
+
+    reply(edit connection, answer else return reply(edit connection, "Goodbye."))
+  }
+}
+
+// Returns none if the player is leaving.
+fn respond(name: Name, line: Str) -> Text? {
+  request = protocol.parse(line)
+  if request is not :quit and not rate.spend(requests, name, 1) { fail Refusal.too_fast }
+  match request {
+    :query(query) => queries.run(database.state(), name, query)
+    :action(action) =>
+      database.change(rules.no_caller(), (state, _) => actions.run(edit state, name, action))
+    :quit => none
+  }
 }
 
 // Returns who the player is, or none if the connection should end.

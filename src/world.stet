@@ -1,6 +1,7 @@
 // The sand, the city under it and what's known of that. The city is private to this module, so no
 // reply can give away more of it than has been discovered.
 import random
+import server/store
 import ./atlas { Atlas, Find }
 import ./buildings { Building }
 import ./city { City }
@@ -19,6 +20,8 @@ pub type World { pub readonly desert: Desert, pub readonly atlas: Atlas, city: C
   claim every method { @desert.sand.total() == old @desert.sand.total() }
   // **A discovery is never erased,** and the city never changes under it.
   claim every method { @atlas.keeps(old @atlas) and @city == old @city }
+
+pub World is store.Row
 
 fn is_faithful(known: Atlas, real: City) -> Bool {
   known.finds.all((building, find) => find.door == real.door(building))

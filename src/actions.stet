@@ -1,0 +1,36 @@
+// The requests that change something. Each edits a draft of the State, which is thrown away if the
+// request is refused.
+import ./explorers { Explorer, Name }
+import ./grid { Spot }
+import ./protocol { Action, Goal }
+import ./queries
+import ./refusal { Refusal }
+import ./state { State }
+import ./world { World }
+
+// Returns the reply.
+pub fn run(edit state: State, name: Name, action: Action) -> Text {
+  var world = state.world(), explorer = state.explorer(name)
+  explorer.act_at(world.desert.hour)
+  reply = match action {
+    :go(goal) => walk(edit world, name, edit explorer, goal)
+  }
+
+  state.explorers.put(name, explorer)
+  state.save_world(world)
+  "{reply}\n{queries.look(state, name)}"
+}
+
+fn walk(edit world: World, name: Name, edit explorer: Explorer, goal: Goal) -> Text {
+  destination: Spot = match goal {
+    :spot(spot) => spot
+    :building(building) => world.atlas.finds.get(building)?.door else fail Refusal.not_found_yet
+    :ahead(direction, paces) => explorer.spot.moved(direction, paces)
+  }
+
+  while explorer.step_toward(destination) { _ = world.survey(name, explorer.spot) }
+
+  if explorer.spot == destination { return "You walk to {destination.label()}." }
+  left = explorer.spot.paces_to(destination)
+  "You stop for breath, {left.with_noun("pace", "paces")} short of {destination.label()}."
+}

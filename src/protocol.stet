@@ -1,0 +1,66 @@
+// Reads a signed-in player's line as a request.
+import ./buildings { Building }
+import ./grid { Column, Direction, Row, Spot }
+import ./refusal { Refusal }
+
+pub type Query = help | look | map
+
+// Any further, and the way round the back of the desert could be the shorter one.
+pub type Stride = Int where 1 <= it < grid.height / 2
+
+pub type Goal = spot(Spot) | building(Building) | ahead(Direction, Stride)
+
+pub type Action = go(Goal)
+
+pub type Request = query(Query) | action(Action) | quit
+
+pub fn parse(line: Str) -> Request {
+  plain = line.lower_ascii().replace(",", " ")
+  words = plain.words().list()
+  match words {
+    ["help"] | ["?"] => :query(:help)
+    [] | ["look"] | ["l"] => :query(:look)
+    ["map"] => :query(:map)
+    ["go", x, y] => :action(:go(:spot(parse_spot(x, y))))
+    ["go", name] => :action(:go(:building(parse_building(name))))
+    ["quit"] => :quit
+    [word] => :action(:go(:ahead(parse_direction(word), 1)))
+    [word, count] => :action(:go(:ahead(parse_direction(word), parse_stride(count))))
+    else => fail Refusal.unknown_command
+  }
+}
+
+fn parse_spot(x: Str, y: Str) -> Spot {
+  Spot {
+    x: Column.of(x.to_int() else fail Refusal.bad_spot) else fail Refusal.bad_spot,
+    y: Row.of(y.to_int() else fail Refusal.bad_spot) else fail Refusal.bad_spot,
+  }
+}
+
+// The start of a name is enough.
+fn parse_building(word: Str) -> Building {
+  Building.all.first_where(building => building.name.starts_with(word))
+    else fail Refusal.unknown_building
+}
+
+fn parse_direction(word: Str) -> Direction {
+  Direction.all.first_where(
+    direction => word == direction.name or word == direction.name.first_bytes(1)
+  ) else fail Refusal.unknown_command
+}
+
+fn parse_stride(word: Str) -> Stride {
+  Stride.of(word.to_int() else fail Refusal.bad_stride) else fail Refusal.bad_stride
+}
+
+expect parse("  GO 63,31 ") == :action(:go(:spot(Spot { x: 63, y: 31 })))
+expect parse("go tem") == :action(:go(:building(:temple)))
+expect parse("w 15") == :action(:go(:ahead(:west, 15)))
+expect parse("go 64 0") fails :bad_spot
+expect parse("go 0 -1") fails :bad_spot
+expect parse("north 99999999999999999999") fails :bad_stride
+expect parse("dig here") fails :unknown_command
+
+test "any line is a request or a refusal" (line: Text) {
+  _ = parse(line) catch _ { return }
+}
