@@ -1,6 +1,7 @@
 // The requests that change something. Each edits a draft of the State, which is thrown away if the
 // request is refused.
 import ./explorers { Explorer, Name }
+import ./fences
 import ./grid { Spot }
 import ./protocol { Action, Goal }
 import ./queries
@@ -14,6 +15,11 @@ pub fn run(edit state: State, name: Name, action: Action) -> Text {
   explorer.act_at(world.desert.hour)
   reply = match action {
     :go(goal) => walk(edit world, name, edit explorer, goal)
+    :fence => plant(edit world, name, explorer.spot)
+    :pull(spot) => {
+      world.pull(name, spot else explorer.spot)
+      "Your fence comes down."
+    }
   }
 
   state.explorers.put(name, explorer)
@@ -33,4 +39,17 @@ fn walk(edit world: World, name: Name, edit explorer: Explorer, goal: Goal) -> T
   if explorer.spot == destination { return "You walk to {destination.label()}." }
   left = explorer.spot.paces_to(destination)
   "You stop for breath, {left.with_noun("pace", "paces")} short of {destination.label()}."
+}
+
+fn plant(edit world: World, name: Name, spot: Spot) -> Text {
+  reused = world.plant(name, spot)
+  wind = world.desert.wind()
+  deed = if reused is some(fence) {
+    "You replant your fence from {fence.spot.label()}"
+  } else {
+    "You plant a fence"
+  }
+
+  far_end = spot.moved(wind, fences.wake_length)
+  "{deed}. The wind starts to scour {wind.name} to {far_end.label()}."
 }

@@ -82,3 +82,24 @@ test "hours pass by themselves, and a restart loses neither them nor a walk" {
     expect write_bytes("later", "quit\r\n", 1s).is_closed()
   })
 }
+
+test "of those who fence one spot at once, one succeeds" {
+  with_server(() => {
+    names = ["ann", "bo", "cy"]
+    for name in names { _ = join(name) }
+    replies = simulate(only: [], () => tasks.map(names, name => send(name, "fence")))
+    expect replies.count(reply => reply.starts_with("You plant a fence.")) == 1
+    expect replies.count(reply => reply.starts_with("! Somebody else's fence")) == 2
+  })
+}
+
+test "whatever fails, a fence that was confirmed still stands" {
+  with_server(() => {
+    resume = join("ann")
+    reply = simulate(() => send("ann", "fence"))
+    later = send("later", resume)
+    expect later.contains("Welcome back")
+    if reply.contains("You plant a fence.") { expect later.contains("Your fence at") }
+    if reply.contains("it didn't happen") { expect not later.contains("Your fence at") }
+  })
+}

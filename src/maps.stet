@@ -1,18 +1,25 @@
 // Draws the ground as text.
 import ./atlas { Atlas }
 import ./desert { Desert }
-import ./grid { Spot }
-import ./world
+import ./grid { Direction, Spot }
 
-pub const close_up_key =
-  "Numbers are feet of sand.  . bare  # street  @ you  & explorer  T open  t buried"
+pub const close_up_key = """
+  Numbers are feet of sand.  . bare ground  # street  | - fence
+  @ you  & explorer  W an open building  w a buried one
+  """
 
 // What's drawn in place of the ground at some spots.
 pub type Marks = Map<Spot, Text>
 
-// The buildings that have been found.
+// The fences, and the buildings that have been found.
 pub fn landmarks(desert: Desert, atlas: Atlas) -> Marks {
   var marks = Marks()
+  for fence in desert.fences {
+    for post in fence.posts() {
+      marks[post] = if fence.catches(:east) { "|" } else { "-" }
+    }
+  }
+
   for building, find in atlas.finds {
     is_open = building.is_open_under(desert.sand.depth(find.door))
     marks[find.door] = if is_open { building.letter() } else { building.letter().lower_ascii() }
@@ -21,9 +28,9 @@ pub fn landmarks(desert: Desert, atlas: Atlas) -> Marks {
   marks
 }
 
-// The depth of the sand at each spot in sight of `center`. The first line has the columns' numbers.
-pub fn close_up(center: Spot, desert: Desert, atlas: Atlas, marks: Marks) -> List<Text> {
-  window(center, spot => {
+// The depth of the sand at each spot in the frame.
+pub fn close_up(frame: Frame, desert: Desert, atlas: Atlas, marks: Marks) -> List<Text> {
+  frame.draw(spot => {
     depth = desert.sand.depth(spot)
     marks.get(spot) else if depth == 0 { bare_ground(atlas, spot) } else { "{depth}" }
   })
@@ -49,15 +56,35 @@ table shade(depth: Size) -> Text {
   else  => "^"
 }
 
-fn window(center: Spot, cell: fn(Spot) -> Text) -> List<Text> {
-  spots = center.within(world.sight)
-  side = 2 * world.sight + 1
-  var lines: List<Text> = ["   " + spots[..side].map(spot => "{spot.x}".pad_start(3)).join("")]
-  for row in spots.chunks(side) {
-    lines.push(row_label(row[0]) + row.map(spot => cell(spot).pad_start(3)).join(""))
+// A part of the desert that's small enough to draw with three characters for each spot.
+pub data Frame { corner: Spot, columns: Size, rows: Size }
+
+pub fn Frame.around(center: Spot, radius: Size) -> Frame {
+  corner = center.moved(:west, radius).moved(:north, radius)
+  Frame { corner, columns: 2 * radius + 1, rows: 2 * radius + 1 }
+}
+
+// A strip that reaches 7 paces upwind of a spot, 15 downwind and 3 to each side.
+pub fn Frame.along(spot: Spot, wind: Direction) -> Frame {
+  (columns, rows) = if wind.east_step == 0 { (7, 23) } else { (23, 7) }
+  corner = spot.moved(wind, 4).moved(:west, columns / 2).moved(:north, rows / 2)
+  Frame { corner, columns, rows }
+}
+
+// The first line has the columns' numbers.
+pub fn Frame.draw(self, cell: fn(Spot) -> Text) -> List<Text> {
+  var lines: List<Text> = ["   " + @row(0).map(spot => "{spot.x}".pad_start(3)).join("")]
+  for south in 0..@rows {
+    row = @row(south)
+    line = row_label(row[0]) + row.map(spot => cell(spot).pad_start(3)).join("")
+    lines.push(line.trim_end())
   }
 
   lines
+}
+
+fn Frame.row(self, south: Int) -> List<Spot> {
+  List.filled_by(@columns, east => grid.wrapped(@corner.x + east, @corner.y + south))
 }
 
 fn whole(cell: fn(Spot) -> Text) -> Text {

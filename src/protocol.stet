@@ -3,14 +3,15 @@ import ./buildings { Building }
 import ./grid { Column, Direction, Row, Spot }
 import ./refusal { Refusal }
 
-pub type Query = help | look | map
+// A spot that is none stands for the one where the explorer is.
+pub type Query = help | look | map | forecast(Spot?)
 
 // Any further, and the way round the back of the desert could be the shorter one.
 pub type Stride = Int where 1 <= it < grid.height / 2
 
 pub type Goal = spot(Spot) | building(Building) | ahead(Direction, Stride)
 
-pub type Action = go(Goal)
+pub type Action = go(Goal) | fence | pull(Spot?)
 
 pub type Request = query(Query) | action(Action) | quit
 
@@ -23,6 +24,12 @@ pub fn parse(line: Str) -> Request {
     ["map"] => :query(:map)
     ["go", x, y] => :action(:go(:spot(parse_spot(x, y))))
     ["go", name] => :action(:go(:building(parse_building(name))))
+    ["forecast"] => :query(:forecast(none))
+    ["forecast", x, y] => :query(:forecast(parse_spot(x, y)))
+    ["fence"] => :action(:fence)
+    ["fence", ..] => fail Refusal.fence_elsewhere
+    ["pull"] => :action(:pull(none))
+    ["pull", x, y] => :action(:pull(parse_spot(x, y)))
     ["quit"] => :quit
     [word] => :action(:go(:ahead(parse_direction(word), 1)))
     [word, count] => :action(:go(:ahead(parse_direction(word), parse_stride(count))))

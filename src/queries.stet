@@ -1,7 +1,10 @@
 // The requests that only look.
+import ./desert { Desert, forecast_hours }
 import ./explorers { Name }
-import ./maps { Marks }
-import ./phrases { door_status, weather }
+import ./fences { Fence }
+import ./forecasts
+import ./maps { Frame, Marks }
+import ./phrases { door_status, hours, weather }
 import ./protocol { Query }
 import ./state { State }
 import ./world { sight, World }
@@ -13,6 +16,10 @@ const help = """
   map               the dunes of the whole desert, which wraps around at its edges
   go X Y, go NAME   walk to a spot, or to a building that has been found
   n, s, e, w [N]    walk N paces. You regain {explorers.paces_per_hour} paces an hour.
+  forecast [X Y]    where a fence would send the sand in the next {forecast_hours} hours
+  fence             plant one where you stand. It scours {fences.wake_length} paces downwind, and
+                    stands for {fences.lifetime_hours} hours. You have {fences.max_per_explorer}, and then reuse your oldest.
+  pull [X Y]        take down one of your fences
   quit
   """
 
@@ -20,6 +27,10 @@ pub fn run(state: State, name: Name, query: Query) -> Text {
   match query {
     :help => help
     :look => look(state, name)
+    :forecast(spot) => {
+      world = state.world()
+      forecasts.describe(world.desert, world.atlas, name, spot else state.explorer(name).spot)
+    }
     :map => {
       world = state.world()
       "{weather(world.desert)}\n{maps.relief(world.desert, world.atlas, marks_for(state, world, name))}"
@@ -33,11 +44,20 @@ pub fn look(state: State, name: Name) -> Text {
   paces = explorer.paces_at(world.desert.hour)
 
   var lines: List<Text> = [weather(world.desert)]
-  lines += maps.close_up(explorer.spot, world.desert, world.atlas, marks_for(state, world, name))
+  lines += maps.close_up(
+    Frame.around(explorer.spot, sight),
+    world.desert,
+    world.atlas,
+    marks_for(state, world, name),
+  )
   lines.push(maps.close_up_key)
   lines.push(
     "You are at {explorer.spot.label()}, with {paces.with_noun("pace", "paces")} in your legs."
   )
+
+  for fence in world.desert.fences {
+    if fence.owner == name { lines.push(fence_status(world.desert, fence)) }
+  }
 
   in_sight = Set.of(explorer.spot.within(sight))
   for building, find in world.atlas.finds {
@@ -59,6 +79,18 @@ pub fn look(state: State, name: Name) -> Text {
   }
 
   lines.join("\n")
+}
+
+fn fence_status(desert: Desert, fence: Fence) -> Text {
+  wake = fence.wake(desert.wind())
+  bare = wake.count(spot => desert.sand.depth(spot) == 0)
+  work = if wake.is_empty() {
+    "lies along the wind"
+  } else {
+    "has bared {bare} of {wake.size} spots"
+  }
+
+  "Your fence at {fence.spot.label()} {work}, and falls in {hours(fence.falls_at - desert.hour)}."
 }
 
 fn marks_for(state: State, world: World, viewer: Name) -> Marks {

@@ -14,4 +14,5 @@ pub table Refusal  | message: Str {
   bad_stride       | "Walk 1 to 15 paces that way, or type: go X Y"
   unknown_building | "No building has that name."
   not_found_yet    | "Nobody has found that building yet."
+  fence_elsewhere  | "A fence goes where you stand. Walk there, and type: fence"
 }

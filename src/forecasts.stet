@@ -1,0 +1,62 @@
+// What a fence would do. A forecast runs the same desert as the game does, with the fence and
+// without it, and is told nothing of the city but what's in the atlas.
+import ./atlas { Atlas }
+import ./buildings { Building }
+import ./desert { Desert, forecast_hours }
+import ./explorers { Name }
+import ./grid { Spot }
+import ./maps { Frame }
+import ./phrases { door_status, feet, hours, weather }
+
+pub fn describe(now: Desert, atlas: Atlas, owner: Name, spot: Spot) -> Text {
+  var planted = copy now
+  reused = planted.plant(owner, spot)
+  fenced = planted.forecast()
+  unfenced = now.forecast()
+
+  var lines: List<Text> = [
+    weather(now),
+    "A fence at {spot.label()}, {hours(forecast_hours)} from now:",
+  ]
+  lines += pictures(Frame.along(spot, now.wind()), fenced, unfenced, atlas)
+  if reused is some(fence) {
+    lines.push("It would take the place of your fence at {fence.spot.label()}.")
+  }
+
+  moved = grid.all_spots().sum(place => max(gain(fenced, unfenced, place), 0))
+  lines.push("It would move {feet(moved)} of sand.")
+  lines += Building.all.filter_map(building => effect_on(building, fenced, unfenced, atlas))
+  lines.join("\n")
+}
+
+fn gain(fenced: Desert, unfenced: Desert, spot: Spot) -> Int {
+  fenced.sand.depth(spot) - unfenced.sand.depth(spot)
+}
+
+fn pictures(frame: Frame, fenced: Desert, unfenced: Desert, atlas: Atlas) -> List<Text> {
+  var depths: List<Text> = ["Feet of sand, with it:"]
+  var changes: List<Text> = ["The difference that it makes:"]
+  depths += maps.close_up(frame, fenced, atlas, maps.landmarks(fenced, atlas))
+  changes += frame.draw(spot => {
+    change = gain(fenced, unfenced, spot)
+    if change == 0 { "" } else if change > 0 { "+{change}" } else { "{change}" }
+  })
+
+  if frame.columns > frame.rows { return depths + changes }
+  List.filled_by(depths.size, i => depths[i].pad_end(32) + changes[i])
+}
+
+fn effect_on(building: Building, fenced: Desert, unfenced: Desert, atlas: Atlas) -> Text? {
+  if atlas.finds.get(building) is some(find) {
+    with_it = door_status(fenced, building, find.door)
+    without = door_status(unfenced, building, find.door)
+    if with_it == without { return none }
+    return "The {building.title()} would be {with_it}, instead of {without}."
+  }
+
+  if atlas.clues_about(building).is_empty() { return none }
+  sites = atlas.sites(building)
+  opened = sites.count(site => building.is_open_under(fenced.sand.depth(site)))
+  if opened == 0 { return none }
+  "The {building.title()} would show at {opened} of its {sites.size.with_noun("possible site", "possible sites")}."
+}
