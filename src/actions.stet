@@ -20,11 +20,17 @@ pub fn run(edit state: State, name: Name, action: Action) -> Text {
       world.pull(name, spot else explorer.spot)
       "Your fence comes down."
     }
+    :enter => "You climb in by the {world.enter(name, explorer.spot).entrance}."
+    :copy_walls => copy_walls(edit world, name)
+    :leave => {
+      world.leave(name)
+      "You are out in the wind."
+    }
   }
 
   state.explorers.put(name, explorer)
   state.save_world(world)
-  "{reply}\n{queries.look(state, name)}"
+  if action is :copy_walls { reply } else { "{reply}\n{queries.look(state, name)}" }
 }
 
 fn walk(edit world: World, name: Name, edit explorer: Explorer, goal: Goal) -> Text {
@@ -34,6 +40,7 @@ fn walk(edit world: World, name: Name, edit explorer: Explorer, goal: Goal) -> T
     :ahead(direction, paces) => explorer.spot.moved(direction, paces)
   }
 
+  world.leave(name)
   while explorer.step_toward(destination) { _ = world.survey(name, explorer.spot) }
 
   if explorer.spot == destination { return "You walk to {destination.label()}." }
@@ -42,6 +49,7 @@ fn walk(edit world: World, name: Name, edit explorer: Explorer, goal: Goal) -> T
 }
 
 fn plant(edit world: World, name: Name, spot: Spot) -> Text {
+  if world.underground.has(name) { fail Refusal.inside }
   reused = world.plant(name, spot)
   wind = world.desert.wind()
   deed = if reused is some(fence) {
@@ -52,4 +60,13 @@ fn plant(edit world: World, name: Name, spot: Spot) -> Text {
 
   far_end = spot.moved(wind, fences.wake_length)
   "{deed}. The wind starts to scour {wind.name} to {far_end.label()}."
+}
+
+fn copy_walls(edit world: World, name: Name) -> Text {
+  copied = world.copy_inscriptions(name)
+  if copied.is_empty() {
+    return "There's nothing on these walls that the atlas lacks."
+  }
+
+  "You copy into the atlas:\n" + copied.map(clue => "  {clue.words()}").join("\n")
 }

@@ -105,3 +105,40 @@ test "a fence can be pulled from afar, but only by its owner" {
   _ = state.play("ann", "n 10")
   expect not state.play("ann", "pull {camp}").contains("Your fence at")
 }
+
+test "only an open room can be entered, and only from inside can it be copied" {
+  var state = new_game(1)
+  expect state.play("ann", "copy") fails :not_inside
+  _ = state.play("ann", "n")
+  expect state.play("ann", "enter") fails :no_door
+
+  state.wait_at_camp("ann", "is under")
+  expect state.play("ann", "enter") fails :door_buried
+  state.wait_at_camp("ann", "is open")
+  expect state.play("ann", "enter").contains("You are inside the Watchtower.")
+  expect state.play("ann", "fence") fails :inside
+  expect state.play("ann", "copy").contains("of the Watchtower.")
+  expect state.play("bo", "enter").contains("nothing left to copy")
+
+  expect state.play("ann", "leave").contains("You are at")
+  expect state.play("bo", "e").contains("You are at")
+}
+
+fn State.wait_at_camp(edit self, name: Name, sign: Str) {
+  while not @play(name, "go watchtower").contains(sign) { @pass_hour() }
+}
+
+test "when the sand closes a room, those inside get out, and what they copied is kept" {
+  var state = new_game(1)
+  state.wait_at_camp("ann", "is open")
+  for line in ["enter", "copy"] { _ = state.play("ann", line) }
+  copied = copy state.world().atlas.clues
+
+  while state.play("bo", "look").contains("is open") {
+    expect state.play("ann", "look").contains("You are inside")
+    state.pass_hour()
+  }
+
+  expect state.play("ann", "look").contains("You are at {state.world().camp().label()}")
+  expect copied.size > 0 and state.world().atlas.clues == copied
+}

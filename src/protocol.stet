@@ -11,7 +11,7 @@ pub type Stride = Int where 1 <= it < grid.height / 2
 
 pub type Goal = spot(Spot) | building(Building) | ahead(Direction, Stride)
 
-pub type Action = go(Goal) | fence | pull(Spot?)
+pub type Action = go(Goal) | fence | pull(Spot?) | enter | copy_walls | leave
 
 pub type Request = query(Query) | action(Action) | quit
 
@@ -30,6 +30,9 @@ pub fn parse(line: Str) -> Request {
     ["fence", ..] => fail Refusal.fence_elsewhere
     ["pull"] => :action(:pull(none))
     ["pull", x, y] => :action(:pull(parse_spot(x, y)))
+    ["enter"] => :action(:enter)
+    ["copy"] => :action(:copy_walls)
+    ["leave"] => :action(:leave)
     ["quit"] => :quit
     [word] => :action(:go(:ahead(parse_direction(word), 1)))
     [word, count] => :action(:go(:ahead(parse_direction(word), parse_stride(count))))

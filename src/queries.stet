@@ -1,4 +1,5 @@
 // The requests that only look.
+import ./buildings { Building }
 import ./desert { Desert, forecast_hours }
 import ./explorers { Name }
 import ./fences { Fence }
@@ -20,6 +21,8 @@ const help = """
   fence             plant one where you stand. It scours {fences.wake_length} paces downwind, and
                     stands for {fences.lifetime_hours} hours. You have {fences.max_per_explorer}, and then reuse your oldest.
   pull [X Y]        take down one of your fences
+  enter, leave      go into the open building that you stand on, or come out
+  copy              copy a room's inscriptions into the atlas
   quit
   """
 
@@ -40,6 +43,7 @@ pub fn run(state: State, name: Name, query: Query) -> Text {
 
 pub fn look(state: State, name: Name) -> Text {
   world = state.world()
+  if world.underground.get(name) is some(room) { return look_inside(world, room) }
   explorer = state.explorer(name)
   paces = explorer.paces_at(world.desert.hour)
 
@@ -79,6 +83,17 @@ pub fn look(state: State, name: Name) -> Text {
   }
 
   lines.join("\n")
+}
+
+fn look_inside(world: World, room: Building) -> Text {
+  uncopied = world.count_uncopied(room)
+  walls = if uncopied == 0 {
+    "There's nothing left to copy. Type: leave"
+  } else {
+    "The walls have {uncopied.with_noun("inscription", "inscriptions")} that the atlas lacks. Type: copy"
+  }
+
+  "You are inside the {room.title()}.\n{room.room}\n{walls}"
 }
 
 fn fence_status(desert: Desert, fence: Fence) -> Text {

@@ -15,4 +15,8 @@ pub table Refusal  | message: Str {
   unknown_building | "No building has that name."
   not_found_yet    | "Nobody has found that building yet."
   fence_elsewhere  | "A fence goes where you stand. Walk there, and type: fence"
+  no_door          | "There's no way in here. Stand on an open building first: go NAME"
+  door_buried      | "The way in is under the sand. A fence upwind would clear it."
+  not_inside       | "You aren't inside a building."
+  inside           | "You can't do that down here. Type: leave"
 }

@@ -5,17 +5,28 @@ import server/store
 import ./atlas { Atlas, Find }
 import ./buildings { Building }
 import ./city { City }
+import ./clues { Clue }
 import ./desert { Desert }
 import ./explorers { Name }
 import ./fences { Fence }
 import ./grid { Spot }
+import ./refusal { Refusal }
 import ./streets { Street }
 
 // An explorer sees this far to each side.
 pub const sight = 6
 
-pub type World { pub readonly desert: Desert, pub readonly atlas: Atlas, city: City }
+pub type World {
+  pub readonly desert: Desert,
+  pub readonly atlas: Atlas,
+  pub readonly underground: Map<Name, Building> = Map(),
+  city: City,
+}
   claim is_faithful(@atlas, @city)
+  // **Nobody is trapped underground:** whoever is in a building has an open door behind them.
+  claim every _, building in @underground {
+    @desert.sand.depth(@city.door(building)) <= building.clearance
+  }
   // **Sand is only moved.**
   claim every method { @desert.sand.total() == old @desert.sand.total() }
   // **A discovery is never erased,** and the city never changes under it.
@@ -55,7 +66,53 @@ pub fn World.plant(edit self, owner: Name, spot: Spot) -> Fence? { @desert.plant
 
 pub fn World.pull(edit self, owner: Name, spot: Spot) { @desert.pull(owner, spot) }
 
-pub fn World.pass_hour(edit self) { @desert.pass_hour() }
+// Anyone whose way out is closing scrambles to the surface.
+pub fn World.pass_hour(edit self) {
+  // Nobody is turned out of a building that's still open.
+  claim every name, building in old @underground {
+    if @is_open(building) { @underground.get(name) == building }
+  }
+
+  @desert.pass_hour()
+  @underground.retain(
+    (_, building) => building.is_open_under(@desert.sand.depth(@city.door(building)))
+  )
+}
+
+// ## Rooms
+
+// This asks the atlas and not the city, so that trying every spot can't reveal a buried door.
+pub fn World.enter(edit self, name: Name, spot: Spot) -> Building {
+  building: Building =
+    Building.all.first_where(each => @atlas.finds.get(each)?.door == spot) else fail Refusal.no_door
+  if not @is_open(building) { fail Refusal.door_buried }
+  @underground[name] = building
+  building
+}
+
+pub fn World.leave(edit self, name: Name) {
+  // Leaving always works.
+  claim succeeds and not @underground.has(name)
+  claim never panics
+
+  _ = @underground.swap_remove(name)
+}
+
+// Copies the walls of the room that the explorer is in. Returns the inscriptions that are new.
+pub fn World.copy_inscriptions(edit self, name: Name) -> List<Clue> {
+  room = @underground.get(name) else fail Refusal.not_inside
+  fresh = @uncopied_in(room)
+  for clue in fresh { @atlas.add_clue(clue) }
+  fresh
+}
+
+pub fn World.count_uncopied(self, room: Building) -> Size { @uncopied_in(room).size }
+
+fn World.uncopied_in(self, room: Building) -> List<Clue> {
+  @city.inscriptions.filter(clue => clue.anchor == room and not @atlas.clues.has(clue))
+}
+
+// ## Looking around
 
 pub type Discovery = building(Building, Spot) | street(Street)
 
