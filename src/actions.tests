@@ -142,3 +142,53 @@ test "when the sand closes a room, those inside get out, and what they copied is
   expect state.play("ann", "look").contains("You are at {state.world().camp().label()}")
   expect copied.size > 0 and state.world().atlas.clues == copied
 }
+
+fn spot_after(line: Str, prefix: Str) -> Spot? {
+  (x, y) = (try line.cut_text(prefix).1).cut(',')
+  Spot { x: try x.to_int(), y: try (try y).cut(' ').0.cut(',').0.to_int() }
+}
+
+// Plays one turn as a simple player would, who knows only what the replies say.
+fn State.follow_the_atlas(edit self, name: Name) {
+  page = @play(name, "atlas")
+  lines = page.lines()
+  if lines.first_where(line => line.contains(", open, ")) is some(room) {
+    if @play(name, "go {room.cut(':').0}").starts_with("You walk") {
+      for line in ["enter", "copy"] { _ = @play(name, line) }
+    }
+  } else {
+    lead: Str =
+      lines.first_where(line => line.contains("to copy") or line.contains(", try ")) else return
+    site = spot_after(lead, ": at ") else spot_after(lead, ", try ") else panic("no spot")
+    upwind = site.moved(@world().desert.wind(), -3)
+    if @play(name, "go {upwind.label()}").starts_with("You walk") { _ = @play(name, "fence") }
+  }
+
+  @pass_hours(4)
+}
+
+test "a player who follows the atlas uncovers the whole city" {
+  var state = new_game(each(1, 2, 3, 4, 5, 6, 7, 8))
+  total = state.world().desert.sand.depths.sum()
+  while not state.world().atlas.is_complete() {
+    state.follow_the_atlas("ann")
+    expect state.world().desert.day() < 30
+  }
+
+  expect state.world().desert.sand.depths.sum() == total
+  expect state.play("bo", "atlas").starts_with("The atlas has 20 of the 20 buildings")
+}
+
+test "a building's page marks each of its possible sites" {
+  var state = new_game(1)
+  expect state.play("bo", "atlas mint") == "Nobody has copied anything about the Mint yet."
+  for _ in 0..20 { state.follow_the_atlas("ann") }
+
+  known = state.world().atlas
+  leads = known.clues.map(clue => clue.subject).filter(building => not known.finds.has(building))
+  expect leads.size > 0
+  for building in leads {
+    picture = state.play("bo", "atlas {building.name}").cut_text("? possible").0
+    expect picture.count("?") + picture.count("X") == known.sites(building).size
+  }
+}

@@ -87,7 +87,8 @@ fn Frame.row(self, south: Int) -> List<Spot> {
   List.filled_by(@columns, east => grid.wrapped(@corner.x + east, @corner.y + south))
 }
 
-fn whole(cell: fn(Spot) -> Text) -> Text {
+// The whole desert, with one character for each spot.
+pub fn whole(cell: fn(Spot) -> Text) -> Text {
   var ruler = "   "
   for x in 0..grid.width by 5 { ruler.add("{x}".pad_end(5)) }
 

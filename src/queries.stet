@@ -1,4 +1,5 @@
 // The requests that only look.
+import ./atlas_pages
 import ./buildings { Building }
 import ./desert { Desert, forecast_hours }
 import ./explorers { Name }
@@ -13,6 +14,9 @@ import ./world { sight, World }
 const max_names_listed = 8
 
 const help = """
+  Find the city's buildings, together. Start by copying the Watchtower's walls.
+  The atlas turns inscriptions into likely sites. Plant a fence just upwind of
+  one, stay in sight while the wind digs, and get in before the sand returns.
   look              the ground around you (an empty line does the same)
   map               the dunes of the whole desert, which wraps around at its edges
   go X Y, go NAME   walk to a spot, or to a building that has been found
@@ -23,21 +27,23 @@ const help = """
   pull [X Y]        take down one of your fences
   enter, leave      go into the open building that you stand on, or come out
   copy              copy a room's inscriptions into the atlas
+  atlas [NAME]      the shared street plan and its leads, or one building's sites
   quit
   """
 
 pub fn run(state: State, name: Name, query: Query) -> Text {
+  world = state.world()
+  here = state.explorer(name).spot
   match query {
     :help => help
     :look => look(state, name)
-    :forecast(spot) => {
-      world = state.world()
-      forecasts.describe(world.desert, world.atlas, name, spot else state.explorer(name).spot)
-    }
     :map => {
-      world = state.world()
-      "{weather(world.desert)}\n{maps.relief(world.desert, world.atlas, marks_for(state, world, name))}"
+      relief = maps.relief(world.desert, world.atlas, marks_for(state, world, name))
+      "{weather(world.desert)}\n{relief}"
     }
+    :forecast(spot) => forecasts.describe(world.desert, world.atlas, name, spot else here)
+    :atlas => atlas_pages.overview(world, here)
+    :atlas_entry(building) => atlas_pages.entry(world, building)
   }
 }
 

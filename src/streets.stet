@@ -8,6 +8,8 @@ const names: List<Text> = [
   "Rope Walk", "Saffron Alley", "Thieves' Alley", "Sweepers' Alley",
 ]
 
+pub const count = names.size
+
 // A street is straight, and runs east or south from `start`, without crossing the map's edge.
 pub data Street { name: Text, start: Spot, end: Spot }
 
