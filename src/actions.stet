@@ -3,9 +3,11 @@
 import ./explorers { Explorer, Name }
 import ./fences
 import ./grid { Spot }
+import ./news { News }
 import ./protocol { Action, Goal }
 import ./queries
 import ./refusal { Refusal }
+import ./reports
 import ./state { State }
 import ./world { World }
 
@@ -14,14 +16,14 @@ pub fn run(edit state: State, name: Name, action: Action) -> Text {
   var world = state.world(), explorer = state.explorer(name)
   explorer.act_at(world.desert.hour)
   reply = match action {
-    :go(goal) => walk(edit world, name, edit explorer, goal)
+    :go(goal) => walk(edit world, edit state.news, name, edit explorer, goal)
     :fence => plant(edit world, name, explorer.spot)
     :pull(spot) => {
       world.pull(name, spot else explorer.spot)
       "Your fence comes down."
     }
     :enter => "You climb in by the {world.enter(name, explorer.spot).entrance}."
-    :copy_walls => copy_walls(edit world, name)
+    :copy_walls => copy_walls(edit world, edit state.news, name)
     :leave => {
       world.leave(name)
       "You are out in the wind."
@@ -33,7 +35,13 @@ pub fn run(edit state: State, name: Name, action: Action) -> Text {
   if action is :copy_walls { reply } else { "{reply}\n{queries.look(state, name)}" }
 }
 
-fn walk(edit world: World, name: Name, edit explorer: Explorer, goal: Goal) -> Text {
+fn walk(
+  edit world: World,
+  edit news: News,
+  name: Name,
+  edit explorer: Explorer,
+  goal: Goal,
+) -> Text {
   destination: Spot = match goal {
     :spot(spot) => spot
     :building(building) => world.atlas.finds.get(building)?.door else fail Refusal.not_found_yet
@@ -41,7 +49,9 @@ fn walk(edit world: World, name: Name, edit explorer: Explorer, goal: Goal) -> T
   }
 
   world.leave(name)
-  while explorer.step_toward(destination) { _ = world.survey(name, explorer.spot) }
+  while explorer.step_toward(destination) {
+    reports.survey(edit world, edit news, name, explorer.spot)
+  }
 
   if explorer.spot == destination { return "You walk to {destination.label()}." }
   left = explorer.spot.paces_to(destination)
@@ -62,11 +72,12 @@ fn plant(edit world: World, name: Name, spot: Spot) -> Text {
   "{deed}. The wind starts to scour {wind.name} to {far_end.label()}."
 }
 
-fn copy_walls(edit world: World, name: Name) -> Text {
+fn copy_walls(edit world: World, edit news: News, name: Name) -> Text {
   copied = world.copy_inscriptions(name)
   if copied.is_empty() {
     return "There's nothing on these walls that the atlas lacks."
   }
 
+  news.announce(world.desert.hour, "{name} has copied the walls of the {copied[0].anchor.title()}.")
   "You copy into the atlas:\n" + copied.map(clue => "  {clue.words()}").join("\n")
 }

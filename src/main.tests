@@ -103,3 +103,72 @@ test "whatever fails, a fence that was confirmed still stands" {
     if reply.contains("it didn't happen") { expect not later.contains("Your fence at") }
   })
 }
+
+// Waits an hour at a time, and returns all the news up to and including the line that's wanted.
+fn await_news(connection: Str, wanted: Str) -> Text {
+  var heard = ""
+  for _ in 0..72 {
+    wait(5s)
+    heard += receive(connection)
+    if heard.contains(wanted) { return heard }
+  }
+
+  panic("the news never came")
+}
+
+test "a discovery is told to everyone, and an escape only to whoever made it" {
+  with_server(() => {
+    resume = join("ann")
+    _ = join("bo")
+    while not send("ann", "enter").contains("You are inside") { wait(5s) }
+    _ = send("ann", "copy")
+    expect receive("bo").ends_with("* ann has copied the walls of the Watchtower.\n")
+
+    // A fence on the tower makes the sand drift over it. The other has a street in its wake.
+    for line in ["fence", "go 45 20", "fence"] { _ = send("bo", line) }
+    heard_by_bo = await_news("bo", "has blown down")
+    heard_by_ann = receive("ann")
+    for heard in [heard_by_ann, heard_by_bo] { expect heard.contains("* bo has charted") }
+
+    expect heard_by_ann.contains(
+      "* Sand pours into the Watchtower. You scramble out just in time.\n"
+    )
+    expect heard_by_bo.count("has swept its ground bare") == 2
+    expect not heard_by_ann.contains("Your fence") and not heard_by_bo.contains("You scramble")
+
+    power_loss()
+    start([])
+    _ = send("later", resume)
+    expect send("later", "news").contains("You scramble out")
+  })
+}
+
+test "when two copy a room at once, its inscriptions go into the atlas once" {
+  with_server(() => {
+    names = ["ann", "bo"]
+    for name in names {
+      _ = join(name)
+      while not send(name, "enter").contains("You are inside") { wait(5s) }
+    }
+
+    replies = simulate(only: [], () => tasks.map(names, name => send(name, "copy")))
+    expect replies.count(reply => reply.contains("You copy into the atlas")) == 1
+    expect replies.count(reply => reply.contains("nothing on these walls")) == 1
+  })
+}
+
+test "whatever fails, a copy that anyone heard of stays in the atlas" {
+  with_server(() => {
+    resume = join("ann")
+    _ = join("bo")
+    while not send("ann", "enter").contains("You are inside") { wait(5s) }
+    heard = simulate(() => send("ann", "copy") + receive("bo"))
+
+    _ = send("later", resume)
+    page = send("later", "atlas")
+    expect page.contains("The atlas has")
+    if heard.contains("You copy") or heard.contains("has copied") {
+      expect page.contains("possible site")
+    }
+  })
+}

@@ -4,7 +4,7 @@ import ./grid { Column, Direction, Row, Spot }
 import ./refusal { Refusal }
 
 // A spot that is none stands for the one where the explorer is.
-pub type Query = help | look | map | forecast(Spot?) | atlas | atlas_entry(Building)
+pub type Query = help | look | map | forecast(Spot?) | atlas | atlas_entry(Building) | news
 
 // Any further, and the way round the back of the desert could be the shorter one.
 pub type Stride = Int where 1 <= it < grid.height / 2
@@ -24,6 +24,7 @@ pub fn parse(line: Str) -> Request {
     ["map"] => :query(:map)
     ["atlas"] => :query(:atlas)
     ["atlas", name] => :query(:atlas_entry(parse_building(name)))
+    ["news"] => :query(:news)
     ["go", x, y] => :action(:go(:spot(parse_spot(x, y))))
     ["go", name] => :action(:go(:building(parse_building(name))))
     ["forecast"] => :query(:forecast(none))

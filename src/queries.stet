@@ -6,12 +6,14 @@ import ./explorers { Name }
 import ./fences { Fence }
 import ./forecasts
 import ./maps { Frame, Marks }
-import ./phrases { door_status, hours, weather }
+import ./news { Bookmark }
+import ./phrases { clock, door_status, hours, weather }
 import ./protocol { Query }
 import ./state { State }
 import ./world { sight, World }
 
 const max_names_listed = 8
+const max_news_listed = 20
 
 const help = """
   Find the city's buildings, together. Start by copying the Watchtower's walls.
@@ -28,6 +30,7 @@ const help = """
   enter, leave      go into the open building that you stand on, or come out
   copy              copy a room's inscriptions into the atlas
   atlas [NAME]      the shared street plan and its leads, or one building's sites
+  news              what has happened lately
   quit
   """
 
@@ -44,6 +47,11 @@ pub fn run(state: State, name: Name, query: Query) -> Text {
     :forecast(spot) => forecasts.describe(world.desert, world.atlas, name, spot else here)
     :atlas => atlas_pages.overview(world, here)
     :atlas_entry(building) => atlas_pages.entry(world, building)
+    :news => {
+      items = state.news.since(name, Bookmark {})
+      if items.is_empty() { return "Nothing has happened yet." }
+      items.last_items(max_news_listed).map(item => "{clock(item.hour)}: {item.text}").join("\n")
+    }
   }
 }
 

@@ -3,7 +3,9 @@ import server/saved_state
 import server/store
 import ./explorers { Explorer, Name }
 import ./grid { Spot }
+import ./news { News }
 import ./refusal { Refusal }
+import ./reports
 import ./world { World }
 
 const max_explorers = 10_000
@@ -25,6 +27,7 @@ pub ExplorerIndexes is store.Indexes<Name, Explorer> {
 
 pub type State {
   worlds: store.Table<Int, World> = store.Table(max_rows: 1),
+  pub news: News = News(),
   pub explorers: store.Table<Name, Explorer, store.InMemory, ExplorerIndexes> =
     store.Table(max_rows: max_explorers),
 }
@@ -72,13 +75,15 @@ pub fn State.save_world(edit self, take changed: World) {
 // Every explorer keeps watch, even while their player is away. If several see something at once,
 // the credit goes to the one who acted last.
 pub fn State.pass_hour(edit self) {
-  var next = @world()
+  before = @world()
+  var next = copy before
   next.pass_hour()
+  reports.report_hour(edit @news, before, next)
 
   var surveyed = Set<Spot>()
   for row in @explorers.all_by(it => it.acted_at).reversed() {
     spot = row.value().spot
-    if surveyed.add(spot) { _ = next.survey(row.key(), spot) }
+    if surveyed.add(spot) { reports.survey(edit next, edit @news, row.key(), spot) }
   }
 
   @save_world(next)

@@ -6,6 +6,7 @@ import server/rate
 import server/rules
 import ./actions
 import ./explorers { Name }
+import ./news { Bookmark }
 import ./protocol
 import ./queries
 import ./refusal { Refusal }
@@ -38,9 +39,9 @@ pub fn handle_connection(edit connection: listener.Connection) {
 }
 
 fn play(edit connection: listener.Connection, name: Name) {
+  var bookmark = database.state().news.end_for(name)
   loop {
-    connection.mark_idle()
-    line = connection.read_line(max_line_size)
+    line = read_line_and_send_news(edit connection, name, edit bookmark)
     answer = respond(name, line.utf8_lossy()) catch e {
       match e {
         Refusal(refusal) => "! {refusal.message}"
@@ -50,6 +51,31 @@ fn play(edit connection: listener.Connection, name: Name) {
 
     reply(edit connection, answer else return reply(edit connection, "Goodbye."))
   }
+}
+
+// News only goes out between replies.
+fn read_line_and_send_news(
+  edit connection: listener.Connection,
+  name: Name,
+  edit bookmark: Bookmark,
+) -> List<u8> {
+  loop {
+    connection.send(take_news(name, edit bookmark))
+    more = database.watch(state => state.news.end_for(name) != bookmark) catch e {
+      Log.line("can't watch for news: {e}")
+      fail listener.EndReason.aborted
+    }
+
+    connection.mark_idle()
+    return connection.read_line_or(max_line_size, more.key, () => more.is_due()) else continue
+  }
+}
+
+fn take_news(name: Name, edit bookmark: Bookmark) -> Text {
+  saved = database.state()
+  unread = saved.news.since(name, bookmark)
+  bookmark = saved.news.end_for(name)
+  unread.map(item => "* {item.text}\n").join("")
 }
 
 // Returns none if the player is leaving.

@@ -1,0 +1,62 @@
+// Decides what counts as news, and words it.
+import ./desert { Desert }
+import ./explorers { Name }
+import ./fences { Fence }
+import ./grid { Spot }
+import ./news { News }
+import ./world { World }
+
+// Puts what an explorer can see in the atlas, and tells everyone what's new.
+pub fn survey(edit world: World, edit news: News, name: Name, from: Spot) {
+  hour = world.desert.hour
+  was_complete = world.atlas.is_complete()
+  for discovery in world.survey(name, from) {
+    news.announce(hour, match discovery {
+      :building(building, door) =>
+        "{name} has found the {building.title()}! Its {building.entrance} is at {door.label()}."
+      :street(street) =>
+        "{name} has charted {street.name}, from {street.start.label()} to {street.end.label()}."
+    })
+  }
+
+  if world.atlas.is_complete() and not was_complete {
+    news.announce(
+      hour,
+      "Every building has been found. Let the sand come: the atlas keeps the city.",
+    )
+  }
+}
+
+pub fn report_hour(edit news: News, before: World, after: World) {
+  hour = after.desert.hour
+
+  // Once a room has been copied, its coming and going would only be noise.
+  for building, find in before.atlas.finds {
+    was_open = building.is_open_under(before.desert.sand.depth(find.door))
+    is_open = building.is_open_under(after.desert.sand.depth(find.door))
+    if is_open == was_open or after.count_uncopied(building) == 0 { continue }
+    news.announce(
+      hour,
+      "The {building.title()}'s {building.entrance} is {if is_open { "open" } else { "buried" }} again.",
+    )
+  }
+
+  for name, room in before.underground {
+    if not after.underground.has(name) {
+      news.tell(name, hour, "Sand pours into the {room.title()}. You scramble out just in time.")
+    }
+  }
+
+  for fence in before.desert.fences {
+    if fence.falls_at <= hour {
+      news.tell(fence.owner, hour, "Your fence at {fence.spot.label()} has blown down.")
+    } else if has_finished(fence, after.desert) and not has_finished(fence, before.desert) {
+      news.tell(fence.owner, hour, "Your fence at {fence.spot.label()} has swept its ground bare.")
+    }
+  }
+}
+
+fn has_finished(fence: Fence, desert: Desert) -> Bool {
+  wind = desert.wind()
+  fence.catches(wind) and fence.wake(wind).all(spot => desert.sand.depth(spot) == 0)
+}
