@@ -2,7 +2,7 @@
 // entrance without closing it. Each name begins with its own letter, which marks it on the maps.
 pub table Building | clearance: Size | entrance: Str | room: Str {
   archive          | 0               | "doorway"     | "Clay tablets fill the shelves, and most of them are complaints."
-  baths            | 1               | "archway"     | "Tiled fish swim round and round an empty pool."
+  bathhouse        | 1               | "archway"     | "Tiled fish swim round and round an empty pool."
   cistern          | 0               | "stairwell"   | "Forty pillars go down into the dark. Something still drips."
   dyeworks         | 1               | "courtyard"   | "Six vats stand in a row, and the last is still faintly blue."
   embassy          | 1               | "portico"     | "A painted map shows a sea where you are standing."

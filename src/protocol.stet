@@ -25,8 +25,7 @@ pub fn parse(line: Str) -> Request {
     ["atlas"] => :query(:atlas)
     ["atlas", name] => :query(:atlas_entry(parse_building(name)))
     ["news"] => :query(:news)
-    ["go", x, y] => :action(:go(:spot(parse_spot(x, y))))
-    ["go", name] => :action(:go(:building(parse_building(name))))
+    ["go", ..] => :action(:go(parse_goal(words[1..])))
     ["forecast"] => :query(:forecast(none))
     ["forecast", x, y] => :query(:forecast(parse_spot(x, y)))
     ["fence"] => :action(:fence)
@@ -40,6 +39,17 @@ pub fn parse(line: Str) -> Request {
     [word] => :action(:go(:ahead(parse_direction(word), 1)))
     [word, count] => :action(:go(:ahead(parse_direction(word), parse_stride(count))))
     else => fail Refusal.unknown_command
+  }
+}
+
+// A letter by itself is a building, as on the maps, so `go w` leads to the Watchtower.
+fn parse_goal(words: [Str]) -> Goal {
+  match words {
+    [word] if Direction.from_name(word) is some(direction) => :ahead(direction, 1)
+    [name] => :building(parse_building(name))
+    [word, count] if word.to_int() is none => :ahead(parse_direction(word), parse_stride(count))
+    [x, y] => :spot(parse_spot(x, y))
+    else => fail Refusal.bad_spot
   }
 }
 
@@ -69,6 +79,7 @@ fn parse_stride(word: Str) -> Stride {
 expect parse("  GO 63,31 ") == :action(:go(:spot(Spot { x: 63, y: 31 })))
 expect parse("go tem") == :action(:go(:building(:temple)))
 expect parse("w 15") == :action(:go(:ahead(:west, 15)))
+expect parse("go west") == parse("w") and parse("go w 3") == parse("west 3")
 expect parse("go 64 0") fails :bad_spot
 expect parse("go 0 -1") fails :bad_spot
 expect parse("north 99999999999999999999") fails :bad_stride

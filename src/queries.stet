@@ -19,6 +19,7 @@ const help = """
   Find the city's buildings, together. Start by copying the Watchtower's walls.
   The atlas turns inscriptions into likely sites. Plant a fence just upwind of
   one, stay in sight while the wind digs, and get in before the sand returns.
+  Paces are never diagonal: 3 east and 2 south make 5.
   look              the ground around you (an empty line does the same)
   map               the dunes of the whole desert, which wraps around at its edges
   go X Y, go NAME   walk to a spot, or to a building that has been found
@@ -81,7 +82,7 @@ pub fn look(state: State, name: Name) -> Text {
   for building, find in world.atlas.finds {
     if in_sight.has(find.door) {
       lines.push(
-        "The {building.title()}'s {building.entrance} at {find.door.label()} is {door_status(world.desert, building, find.door)}."
+        "The {building.entrance} of the {building.title()} at {find.door.label()} is {door_status(world.desert, building, find.door)}."
       )
     }
   }

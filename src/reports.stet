@@ -37,7 +37,7 @@ pub fn report_hour(edit news: News, before: World, after: World) {
     if is_open == was_open or after.count_uncopied(building) == 0 { continue }
     news.announce(
       hour,
-      "The {building.title()}'s {building.entrance} is {if is_open { "open" } else { "buried" }} again.",
+      "The {building.entrance} of the {building.title()} is {if is_open { "open" } else { "buried" }} again.",
     )
   }
 
