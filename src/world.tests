@@ -26,3 +26,38 @@ test "a door is found only once it's open and in sight, and stays found under th
   expect world.atlas.finds.get(:mint) == Find { door, finder: "bo" }
   expect world.atlas.is_on_street(door) and world.atlas.searched.has(door)
 }
+
+type Step = uncover(Building) | visit(Building) | fence(Spot) | survey(Spot) | wait
+
+test "the rules hold throughout any game" (seed: u64, steps: [Step; 8]) {
+  var world = World(seed)
+  total = world.desert.sand.depths.sum()
+  for step in steps {
+    earlier = copy world.atlas
+    match step {
+      :uncover(building) => world.visit(world.uncover(building))
+      :visit(building) => world.visit(world.city.door(building))
+      :fence(spot) => { _ = world.plant("ann", spot) }
+      :survey(spot) => { _ = world.survey("bo", spot) }
+      :wait => world.pass_hours(12)
+    }
+
+    expect world.desert.sand.depths.sum() == total and world.atlas.keeps(earlier)
+    for building in Building.all {
+      expect world.atlas.allows(building, world.city.door(building))
+    }
+
+    for _, room in world.underground { expect world.is_open(room) }
+  }
+}
+
+fn World.visit(edit self, door: Spot) {
+  _ = @survey("ann", door)
+  _ = @enter("ann", door) catch _ { return }
+  _ = @copy_inscriptions("ann")
+}
+
+test "trying to enter doesn't give a buried door away" {
+  var world = World(1)
+  expect world.enter("ann", world.city.door(:mint)) fails :no_door
+}
