@@ -12,3 +12,31 @@
 4. A discovery is never erased, by the sand or by a restart.
 5. Nobody is trapped underground.
 6. A forecast comes true, unless somebody plants or pulls a fence in the meantime.
+
+## Other rules
+- The desert is 64 by 32 spots. Distances and bearings go the shortest way round, and on a tie that's
+  west or north.
+- "East" means more than twice as far east as north or south, and so on. The rest are diagonals.
+- The wind only turns at midnight, and blows east on six days in ten.
+- Time passes while nobody is connected, but not while the server is stopped or can't save.
+- A fence is three spots wide, and stands across the wind that it was planted in. It works backward in
+  the opposite wind, and does nothing in one that blows along it.
+- Two fences can't have the same middle. Planting on your own renews it, and turns it to the wind.
+- Where one fence's drift meets the ground that another scours, the scouring wins.
+- Each kind of building is open under its own depth of sand: 0 to 2 feet, or 5 for the Watchtower.
+- Explorers start at the Watchtower, the only building that's known at first. It can be buried too.
+- An explorer sees 6 spots to each side, at each pace and each hour, even while their player is away.
+  If several see something in the same hour, whoever acted last gets the credit.
+- An open entrance in sight is found. One bare paving stone in sight charts its whole street.
+- An inscription places a building from the room that it's in. It may lack its bearing or its
+  distance, but a trail of whole ones leads from the Watchtower to every building.
+- The atlas rules out ground that was seen bare. Every entrance is on a street, so it favors sites on
+  charted streets, but keeps the others.
+- An explorer can save up 40 paces. Leaving a room costs none, and walking leaves it first.
+- When an entrance closes, those inside are put on the surface above it, whether connected or not.
+- An explorer who hasn't acted for 72 hours of the game is left off other people's maps.
+- The latest 100 items of public news are kept, and 20 for each explorer. `news` shows the last 20.
+- Before signing in, a line that isn't `join`, `resume` or `help` ends the connection. So do five
+  minutes of silence, or an hour once signed in, and any line of over 256 bytes.
+- There's room for 10,000 explorers. An address may try to join 200 times a day, and an explorer may
+  make 20 requests a second, in bursts of 200. A lost key can't be recovered.
