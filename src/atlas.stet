@@ -5,6 +5,7 @@ import ./clues { Clue }
 import ./explorers { Name }
 import ./grid { Spot }
 import ./streets { Street }
+import ./truth
 
 // Nobody had to find the landmark.
 pub data Find { door: Spot, finder: Name? }
@@ -56,6 +57,17 @@ pub fn Atlas.clues_about(self, building: Building) -> List<Clue> {
 }
 
 pub fn Atlas.allows(self, building: Building, spot: Spot) -> Bool {
+  // Until a building is found, a spot is ruled out just when it's been searched, or would make a
+  // copied inscription false.
+  claim if not @finds.has(building) {
+    result
+      == (not @searched.has(spot) and every clue in @clues {
+        if clue.subject == building and @finds.get(clue.anchor) is some(anchor) {
+          truth.is_true(clue, anchor.door, spot)
+        }
+      })
+  }
+
   if @finds.get(building) is some(find) { return find.door == spot }
   not @searched.has(spot) and @clues.all(clue => clue.subject != building or @fits(clue, spot))
 }

@@ -53,3 +53,15 @@ test "the first finder keeps the credit" {
   expect not atlas.add_find(:inn, Find { door: Spot { x: 1, y: 10 }, finder: "bo" })
   expect atlas.finds.get(:inn)?.finder == "ann"
 }
+
+test "a building that lies in some direction from another can't be at that one's own door" {
+  var atlas = atlas_with_two_finds()
+  atlas.add_clue(Clue {
+    anchor: :inn,
+    subject: :mint,
+    bearing: each(clues.Bearing.all),
+    paces: none,
+  })
+
+  expect not atlas.sites(:mint).has(Spot { x: 1, y: 10 })
+}

@@ -6,6 +6,7 @@ import ./buildings { Building }
 import ./clues { Clue, Place, Wear }
 import ./grid { Spot }
 import ./streets { Street }
+import ./truth
 
 const min_paces_between_doors = 6
 
@@ -23,6 +24,13 @@ pub type City {
   }
 
 pub City is store.Row
+
+pub proof fn inscriptions_are_true(city: City) {
+  // **Every inscription is true** to a reader who shares no code with whoever carved it.
+  claim every clue in city.inscriptions {
+    truth.is_true(clue, city.door(clue.anchor), city.door(clue.subject))
+  }
+}
 
 pub fn City.new(edit rng: random.Rng) -> City {
   plan = streets.lay_out(edit rng)

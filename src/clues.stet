@@ -2,6 +2,7 @@
 import random
 import ./buildings { Building }
 import ./grid { Spot }
+import ./truth
 
 pub table Bearing | words: Str   | east_sign: Int | south_sign: Int {
   north           | "north"      | 0              | -1
@@ -14,13 +15,18 @@ pub table Bearing | words: Str   | east_sign: Int | south_sign: Int {
   north_west      | "north-west" | -1             | -1
 }
 
-// A place lies east if it's more than twice as far east as it is north or south, and so on.
-pub fn bearing(from: Spot, to: Spot) -> Bearing {
+// A spot has no bearing from itself.
+pub fn bearing(from: Spot, to: Spot) -> Bearing? {
+  // It's the one bearing that the place truly lies in.
+  claim every named: Bearing { (result == named) == truth.lies(to, named, from) }
+  claim (result is none) == (from == to)
+
   // A bearing never points away from the place.
   spec way = from.offset_to(to)
-  claim if from != to and result.east_sign != 0 { result.east_sign * way.east > 0 }
-  claim if from != to and result.south_sign != 0 { result.south_sign * way.south > 0 }
+  claim if result is some(named) and named.east_sign != 0 { named.east_sign * way.east > 0 }
+  claim if result is some(named) and named.south_sign != 0 { named.south_sign * way.south > 0 }
 
+  if from == to { return none }
   grid.Offset { east, south } = from.offset_to(to)
   if east.abs() > 2 * south.abs() {
     return if east > 0 { :east } else { :west }
@@ -44,6 +50,8 @@ pub data Clue { anchor: Building, subject: Building, bearing: Bearing?, paces: P
 
 // Whether the clue would be true if its two buildings were at these spots.
 pub fn Clue.holds(self, anchor: Spot, subject: Spot) -> Bool {
+  claim result == truth.is_true(self, anchor, subject)
+
   if @bearing is some(stated) and stated != bearing(anchor, subject) { return false }
   range = @paces else return true
   range.least <= anchor.paces_to(subject) <= range.most

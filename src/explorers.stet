@@ -21,6 +21,16 @@ pub fn Explorer.act_at(edit self, hour: Size) {
 
 // Takes one pace, or returns false if the explorer has arrived or is too tired.
 pub fn Explorer.step_toward(edit self, goal: Spot) -> Bool {
+  // An inscription's paces are the ones that an explorer walks: each is one spot, and one nearer.
+  claim result == (old @spot != goal and old @paces > 0)
+  claim if result {
+    @paces == old @paces - 1
+      and (old @spot).paces_to(@spot) == 1
+      and @spot.paces_to(goal) == (old @spot).paces_to(goal) - 1
+  } else {
+    self == old self
+  }
+
   if @spot == goal or @paces == 0 { return false }
   way = @spot.offset_to(goal)
   @spot = if way.east.abs() > way.south.abs() {

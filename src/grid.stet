@@ -56,6 +56,11 @@ pub fn Spot.offset_to(self, other: Spot) -> Offset {
 
 // Nobody walks diagonally.
 pub fn Spot.paces_to(self, other: Spot) -> Size {
+  // The distance is the shorter way round from side to side, plus the shorter from top to bottom.
+  spec across = (other.x - @x).abs()
+  spec down = (other.y - @y).abs()
+  claim result == min(across, 64 - across) + min(down, 32 - down)
+
   offset = @offset_to(other)
   offset.east.abs() + offset.south.abs()
 }

@@ -1,0 +1,39 @@
+// What an inscription means to a player, as NOTES.md has it. The claims judge the code by this, so
+// it mustn't call that code, or share its constants.
+import ./clues { Bearing, Clue }
+import ./grid { Spot }
+
+// The shorter way round. On a tie it's the negative one, which is west or north.
+spec fn shorter_way(from: Int, to: Int, around: Int) -> Int {
+  forward = if to >= from { to - from } else { to - from + around }
+  backward = around - forward
+  if forward < backward { forward } else { -backward }
+}
+
+spec fn length(way: Int) -> Int { max(way, -way) }
+
+pub spec fn lies(place: Spot, bearing: Bearing, from: Spot) -> Bool {
+  east = shorter_way(from.x, place.x, 64)
+  south = shorter_way(from.y, place.y, 32)
+  (west, north) = (-east, -south)
+  is_diagonal = length(east) <= 2 * length(south) and length(south) <= 2 * length(east)
+  match bearing {
+    :north => north > 2 * length(east)
+    :south => south > 2 * length(east)
+    :east => east > 2 * length(south)
+    :west => west > 2 * length(south)
+    :north_east => is_diagonal and north > 0 and east > 0
+    :north_west => is_diagonal and north > 0 and west > 0
+    :south_east => is_diagonal and south > 0 and east > 0
+    :south_west => is_diagonal and south > 0 and west > 0
+  }
+}
+
+// Whether a clue is true of buildings at these two spots.
+pub spec fn is_true(clue: Clue, anchor: Spot, subject: Spot) -> Bool {
+  if clue.bearing is some(stated) and not lies(subject, stated, anchor) { return false }
+  range = clue.paces else return true
+  paces =
+    length(shorter_way(anchor.x, subject.x, 64)) + length(shorter_way(anchor.y, subject.y, 32))
+  range.least <= paces <= range.most
+}
