@@ -13,6 +13,24 @@ import ./world { World }
 
 // Returns the reply.
 pub fn run(edit state: State, name: Name, action: Action) -> Text {
+  // **`leave` and `go` always get an explorer out,** however few paces they have. The only one
+  // that's refused is `go` to a building that hasn't been found.
+  claim match action {
+    :go(:building(building)) => succeeds == (old state).world().atlas.finds.has(building)
+    :go(_) | :leave => succeeds
+    else => true
+  }
+
+  claim if succeeds and action is :go(_) | :leave { not state.world().underground.has(name) }
+
+  // Whoever leaves stands above the entrance.
+  spec before = (old state).world()
+  claim if action is :leave
+      and (old state).is_valid()
+      and before.underground.get(name) is some(room) {
+    state.explorer(name).spot == before.real_city().door(room)
+  }
+
   var world = state.world(), explorer = state.explorer(name)
   explorer.act_at(world.desert.hour)
   reply = match action {
@@ -42,6 +60,10 @@ fn walk(
   edit explorer: Explorer,
   goal: Goal,
 ) -> Text {
+  claim world.real_city() == old world.real_city()
+  claim every other, room in world.underground { (old world).underground.get(other) == room }
+  claim if succeeds { not world.underground.has(name) }
+
   destination: Spot = match goal {
     :spot(spot) => spot
     :building(building) => world.atlas.finds.get(building)?.door else fail Refusal.not_found_yet

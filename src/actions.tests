@@ -143,6 +143,25 @@ test "when the sand closes a room, those inside get out, and what they copied is
   expect copied.size > 0 and state.world().atlas.clues == copied
 }
 
+test "`leave` and every way of walking get an explorer out, even with no paces left" {
+  var state = new_game(1)
+  camp = state.world().camp().label()
+  for line in ["e 10", "w 10", "e 10", "w 10", "enter"] { _ = state.play("ann", line) }
+  expect state.play("ann", "look").starts_with("You are inside")
+
+  line = each("leave", "n", "west 15", "go south", "go 0 0", "go {camp}", "go watchtower")
+  expect state.play("ann", line).contains("You are at {camp}, with 0 paces")
+  expect state.play("ann", "copy") fails :not_inside
+}
+
+test "a walk that's refused leaves an explorer inside, and one who leaves takes nobody along" {
+  var state = new_game(1)
+  for name in ["ann", "bo"] { _ = state.play(name, "enter") }
+  expect state.play("ann", "go mint") fails :not_found_yet
+  expect state.play("bo", "leave").starts_with("You are out in the wind.")
+  expect state.play("ann", "look").starts_with("You are inside")
+}
+
 fn spot_after(line: Str, prefix: Str) -> Spot? {
   (x, y) = (try line.cut_text(prefix).1).cut(',')
   Spot { x: try x.to_int(), y: try (try y).cut(' ').0.cut(',').0.to_int() }

@@ -46,16 +46,32 @@ pub State is saved_state.Stored {
       later is some(now) and now.desert.sand.depths.sum() == was.desert.sand.depths.sum()
     })
 
-    tx.guard_rule("the total of sand never changes", sand_is_kept)
+    keeps_sand = tx.keeps_rule("the total of sand never changes", sand_is_kept)
+    proved require keeps_sand
 
     atlas_is_kept = after.worlds.all_changes(before.worlds, (_, earlier, later) => {
       was = earlier else return true
       later is some(now) and now.atlas.keeps(was.atlas)
     })
 
-    tx.guard_rule("a discovery is never erased", atlas_is_kept)
+    keeps_atlas = tx.keeps_rule("a discovery is never erased", atlas_is_kept)
+    proved require keeps_atlas
+
+    if not tx.skips_proof {
+      proved require if before.is_valid() { after.is_valid() }
+    }
   }
 }
+
+// Whoever is in a building has its entrance as their spot, which is where they'll come out.
+pub spec fn State.is_valid(self) -> Bool {
+  current = @worlds.row(world_key) else return true
+  every name, room in current.underground {
+    @explorers.row(name) is some(explorer) and current.real_city().door(room) == explorer.spot
+  }
+}
+
+pub proof fn new_state_is_valid() { claim State {}.is_valid() }
 
 // ## The world
 
@@ -75,6 +91,13 @@ pub fn State.save_world(edit self, take changed: World) {
 // Every explorer keeps watch, even while their player is away. If several see something at once,
 // the credit goes to the one who acted last.
 pub fn State.pass_hour(edit self) {
+  // **Whoever is put out stands above the entrance.**
+  claim if (old self).is_valid() {
+    every name, room in (old self).world().underground {
+      @explorer(name).spot == @world().real_city().door(room)
+    }
+  }
+
   before = @world()
   var next = copy before
   next.pass_hour()

@@ -42,6 +42,9 @@ fn is_faithful(known: Atlas, real: City) -> Bool {
     )
 }
 
+// For other modules' claims. Their code can't call this.
+pub spec fn World.real_city(self) -> City { @city }
+
 pub proof fn real_site_stays_possible(world: World, building: Building) {
   // **The atlas never rules out the place where a building really is.**
   claim world.atlas.sites(building).has(world.city.door(building))
@@ -83,6 +86,15 @@ pub fn World.pass_hour(edit self) {
 
 // This asks the atlas and not the city, so that trying every spot can't reveal a buried door.
 pub fn World.enter(edit self, name: Name, spot: Spot) -> Building {
+  // The only way in is from the entrance, and nobody else is moved.
+  claim if succeeds {
+    @underground.get(name) == result and @city.door(result) == spot
+  }
+
+  claim every other: Name {
+    other == name or @underground.get(other) == old @underground.get(other)
+  }
+
   building: Building =
     Building.all.first_where(each => @atlas.finds.get(each)?.door == spot) else fail Refusal.no_door
   if not @is_open(building) { fail Refusal.door_buried }
@@ -94,12 +106,17 @@ pub fn World.leave(edit self, name: Name) {
   // Leaving always works.
   claim succeeds and not @underground.has(name)
   claim never panics
+  claim every other: Name {
+    other == name or @underground.get(other) == old @underground.get(other)
+  }
 
   _ = @underground.swap_remove(name)
 }
 
 // Copies the walls of the room that the explorer is in. Returns the inscriptions that are new.
 pub fn World.copy_inscriptions(edit self, name: Name) -> List<Clue> {
+  claim identical(@underground, old @underground)
+
   room = @underground.get(name) else fail Refusal.not_inside
   fresh = @uncopied_in(room)
   for clue in fresh { @atlas.add_clue(clue) }
@@ -118,6 +135,8 @@ pub type Discovery = building(Building, Spot) | street(Street)
 
 // Puts all that can be seen from a spot in the atlas, and returns what's new.
 pub fn World.survey(edit self, surveyor: Name, from: Spot) -> List<Discovery> {
+  claim identical(@underground, old @underground)
+
   in_sight = from.within(sight)
   discoveries = @find_doors(surveyor, in_sight)
   bare = in_sight.filter(spot => @desert.sand.depth(spot) == 0)
