@@ -4,17 +4,17 @@ import ./buildings { Building }
 import ./grid { Spot }
 import ./maps { Frame, Marks }
 import ./phrases { door_status }
-import ./world { World }
 import ./streets
+import ./view { View }
 
 const close_up_radius = 8
 
 // The street plan so far, the buildings that are found, and the leads, best first.
-pub fn overview(world: World, reader: Spot) -> Text {
-  known = world.atlas
+pub fn overview(view: View, reader: Spot) -> Text {
+  known = view.atlas
   var marks = found_buildings(known)
   var lines = List<Text>()
-  for building, find in known.finds { lines.push(describe_find(world, building, find)) }
+  for building, find in known.finds { lines.push(describe_find(view, building, find)) }
 
   leads = Building.all
     .filter(
@@ -36,9 +36,9 @@ pub fn overview(world: World, reader: Spot) -> Text {
 }
 
 // All that's known about one building.
-pub fn entry(world: World, building: Building) -> Text {
-  known = world.atlas
-  if known.finds.get(building) is some(find) { return describe_find(world, building, find) }
+pub fn entry(view: View, building: Building) -> Text {
+  known = view.atlas
+  if known.finds.get(building) is some(find) { return describe_find(view, building, find) }
 
   var lines = known.clues_about(building).map(clue => clue.words())
   if lines.is_empty() {
@@ -64,13 +64,13 @@ pub fn entry(world: World, building: Building) -> Text {
   lines.join("\n")
 }
 
-fn describe_find(world: World, building: Building, find: Find) -> Text {
-  street = world.atlas.streets.first_where(each => each.has(find.door))
+fn describe_find(view: View, building: Building, find: Find) -> Text {
+  street = view.atlas.streets.first_where(each => each.has(find.door))
   address = street.map(each => " on {each.name}") else ""
   credit = find.finder.map(name => ", found by {name}") else ""
-  uncopied = world.count_uncopied(building)
+  uncopied = view.count_uncopied(building)
   work = if uncopied > 0 { ", {uncopied} to copy" } else { "" }
-  status = door_status(world.desert, building, find.door)
+  status = door_status(view.desert, building, find.door)
   "{building.title()}: at {find.door.label()}{address}{credit}, {status}{work}"
 }
 

@@ -6,6 +6,7 @@ import tasks
 import server/listener
 import server/rules
 import server/saved_state
+import ./secrecy
 import ./state { database }
 import ./talk
 

@@ -2,15 +2,17 @@
 import ./atlas_pages
 import ./buildings { Building }
 import ./desert { Desert, forecast_hours }
-import ./explorers { Name }
+import ./explorers { Explorer, Name }
 import ./fences { Fence }
 import ./forecasts
+import ./grid { Spot }
 import ./maps { Frame, Marks }
 import ./news { Bookmark }
 import ./phrases { clock, door_status, hours, weather }
 import ./protocol { Query }
 import ./state { State }
-import ./world { sight, World }
+import ./view { View }
+import ./world { sight }
 
 const max_names_listed = 8
 const max_news_listed = 20
@@ -42,12 +44,13 @@ pub fn run(state: State, name: Name, query: Query) -> Text {
     :help => help
     :look => look(state, name)
     :map => {
-      relief = maps.relief(world.desert, world.atlas, marks_for(state, world, name))
+      marks = marks_for(world.view(), state.active_explorers(world.desert.hour), here)
+      relief = maps.relief(world.desert, world.atlas, marks)
       "{weather(world.desert)}\n{relief}"
     }
     :forecast(spot) => forecasts.describe(world.desert, world.atlas, name, spot else here)
-    :atlas => atlas_pages.overview(world, here)
-    :atlas_entry(building) => atlas_pages.entry(world, building)
+    :atlas => atlas_pages.overview(world.view(), here)
+    :atlas_entry(building) => atlas_pages.entry(world.view(), building)
     :news => {
       items = state.news.since(name, Bookmark {})
       if items.is_empty() { return "Nothing has happened yet." }
@@ -58,37 +61,39 @@ pub fn run(state: State, name: Name, query: Query) -> Text {
 
 pub fn look(state: State, name: Name) -> Text {
   world = state.world()
-  if world.underground.get(name) is some(room) { return look_inside(world, room) }
-  explorer = state.explorer(name)
-  paces = explorer.paces_at(world.desert.hour)
+  if world.underground.get(name) is some(room) { return look_inside(world.view(), room) }
+  look_outside(world.view(), state.active_explorers(world.desert.hour), name, state.explorer(name))
+}
 
-  var lines: List<Text> = [weather(world.desert)]
+fn look_outside(view: View, active: [(Name, Spot)], name: Name, explorer: Explorer) -> Text {
+  paces = explorer.paces_at(view.desert.hour)
+
+  var lines: List<Text> = [weather(view.desert)]
   lines += maps.close_up(
     Frame.around(explorer.spot, sight),
-    world.desert,
-    world.atlas,
-    marks_for(state, world, name),
+    view.desert,
+    view.atlas,
+    marks_for(view, active, explorer.spot),
   )
   lines.push(maps.close_up_key)
   lines.push(
     "You are at {explorer.spot.label()}, with {paces.with_noun("pace", "paces")} in your legs."
   )
 
-  for fence in world.desert.fences {
-    if fence.owner == name { lines.push(fence_status(world.desert, fence)) }
+  for fence in view.desert.fences {
+    if fence.owner == name { lines.push(fence_status(view.desert, fence)) }
   }
 
   in_sight = Set.of(explorer.spot.within(sight))
-  for building, find in world.atlas.finds {
+  for building, find in view.atlas.finds {
     if in_sight.has(find.door) {
       lines.push(
-        "The {building.entrance} of the {building.title()} at {find.door.label()} is {door_status(world.desert, building, find.door)}."
+        "The {building.entrance} of the {building.title()} at {find.door.label()} is {door_status(view.desert, building, find.door)}."
       )
     }
   }
 
-  company = state.active_explorers(world.desert.hour)
-    .filter(((other, spot)) => other != name and in_sight.has(spot))
+  company = active.filter(((other, spot)) => other != name and in_sight.has(spot))
   if not company.is_empty() {
     names =
       company.first_items(max_names_listed).map(((other, spot)) => "{other} at {spot.label()}")
@@ -100,8 +105,8 @@ pub fn look(state: State, name: Name) -> Text {
   lines.join("\n")
 }
 
-fn look_inside(world: World, room: Building) -> Text {
-  uncopied = world.count_uncopied(room)
+fn look_inside(view: View, room: Building) -> Text {
+  uncopied = view.count_uncopied(room)
   walls = if uncopied == 0 {
     "There's nothing left to copy. Type: leave"
   } else {
@@ -123,12 +128,12 @@ fn fence_status(desert: Desert, fence: Fence) -> Text {
   "Your fence at {fence.spot.label()} {work}, and falls in {hours(fence.falls_at - desert.hour)}."
 }
 
-fn marks_for(state: State, world: World, viewer: Name) -> Marks {
-  var marks = maps.landmarks(world.desert, world.atlas)
-  for (_, spot) in state.active_explorers(world.desert.hour) {
+fn marks_for(view: View, active: [(Name, Spot)], viewer: Spot) -> Marks {
+  var marks = maps.landmarks(view.desert, view.atlas)
+  for (_, spot) in active {
     if not marks.has(spot) { marks[spot] = "&" }
   }
 
-  marks[state.explorer(viewer).spot] = "@"
+  marks[viewer] = "@"
   marks
 }

@@ -4,6 +4,7 @@ import ./explorers { Name }
 import ./fences { Fence }
 import ./grid { Spot }
 import ./news { News }
+import ./view { View }
 import ./world { World }
 
 // Puts what an explorer can see in the atlas, and tells everyone what's new.
@@ -27,7 +28,7 @@ pub fn survey(edit world: World, edit news: News, name: Name, from: Spot) {
   }
 }
 
-pub fn report_hour(edit news: News, before: World, after: World) {
+pub fn report_hour(edit news: News, before: View, after: View) {
   hour = after.desert.hour
 
   // Once a room has been copied, its coming and going would only be noise.

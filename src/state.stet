@@ -101,7 +101,7 @@ pub fn State.pass_hour(edit self) {
   before = @world()
   var next = copy before
   next.pass_hour()
-  reports.report_hour(edit @news, before, next)
+  reports.report_hour(edit @news, before.view(), next.view())
 
   var surveyed = Set<Spot>()
   for row in @explorers.all_by(it => it.acted_at).reversed() {

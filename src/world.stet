@@ -1,5 +1,5 @@
-// The sand, the city under it and what's known of that. The city is private to this module, so no
-// reply can give away more of it than has been discovered.
+// The sand, the city under it and what's known of that. The city is private to this module, and
+// secrecy.stet proves that players learn no more of it than they have discovered.
 import random
 import server/store
 import ./atlas { Atlas, Find }
@@ -12,6 +12,7 @@ import ./fences { Fence }
 import ./grid { Spot }
 import ./refusal { Refusal }
 import ./streets { Street }
+import ./view { View }
 
 // An explorer sees this far to each side.
 pub const sight = 6
@@ -60,6 +61,10 @@ pub fn World.new(seed: u64) -> World {
   })
 
   World { desert: Desert(edit rng), atlas: known, city: buried }
+}
+
+pub fn World.view(self) -> View {
+  View { desert: @desert, atlas: @atlas, underground: @underground, uncopied: @count_uncopied() }
 }
 
 // Where new explorers start.
@@ -123,9 +128,22 @@ pub fn World.copy_inscriptions(edit self, name: Name) -> List<Clue> {
   fresh
 }
 
-pub fn World.count_uncopied(self, room: Building) -> Size { @uncopied_in(room).size }
+fn World.count_uncopied(self) -> List<Size> {
+  claim result.size == Building.all.size
+  claim every i, room in Building.all {
+    result[i] == if @atlas.finds.has(room) { @walls_left(room).size } else { 0 }
+  }
+
+  Building.all.map(room => if @atlas.finds.has(room) { @uncopied_in(room).size } else { 0 })
+}
+
+pub spec fn World.walls_left(self, room: Building) -> [Clue] {
+  @city.inscriptions.filter(clue => clue.anchor == room and not @atlas.clues.has(clue))
+}
 
 fn World.uncopied_in(self, room: Building) -> List<Clue> {
+  claim result == @walls_left(room)
+
   @city.inscriptions.filter(clue => clue.anchor == room and not @atlas.clues.has(clue))
 }
 
