@@ -9,7 +9,7 @@ import ./queries
 import ./refusal { Refusal }
 import ./reports
 import ./state { State }
-import ./world { World }
+import ./world { Lookout, World }
 
 // Returns the reply.
 pub fn run(edit state: State, name: Name, action: Action) -> Text {
@@ -71,9 +71,8 @@ fn walk(
   }
 
   world.leave(name)
-  while explorer.step_toward(destination) {
-    reports.survey(edit world, edit news, name, explorer.spot)
-  }
+  route = explorer.walk_toward(destination)
+  reports.survey(edit world, edit news, route.map(spot => Lookout { name, spot }))
 
   if explorer.spot == destination { return "You walk to {destination.label()}." }
   left = explorer.spot.paces_to(destination)

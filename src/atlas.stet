@@ -1,7 +1,7 @@
 // All that the explorers know about the city, and what follows from it. It never sees the city.
 import server/store
 import ./buildings { Building }
-import ./clues { Clue }
+import ./clues { Clue, Place }
 import ./explorers { Name }
 import ./grid { Spot }
 import ./streets { Street }
@@ -47,6 +47,76 @@ pub fn Atlas.add_street(edit self, street: Street) -> Bool {
 }
 
 pub fn Atlas.add_searched(edit self, spots: [Spot]) { @searched.extend(spots) }
+
+// What one explorer sees from one spot.
+pub data Sighting { surveyor: Name, doors: List<Place>, streets: List<Street>, bare: List<Spot> }
+
+pub type Discovery = building(Name, Place) | street(Name, Street)
+
+// Returns what's new, and who saw it first.
+pub fn Atlas.record(edit self, sightings: [Sighting]) -> List<Discovery> {
+  claim @adds_just(old self, sightings)
+
+  var discoveries = List<Discovery>()
+  for done, seen in sightings {
+    invariant @keeps(old self) and @adds_just(old self, sightings[..done])
+
+    discoveries += @record_doors(seen.surveyor, seen.doors)
+    @add_searched(seen.bare)
+    discoveries += @record_streets(seen.surveyor, seen.streets)
+  }
+
+  discoveries
+}
+
+// The atlas has all that was seen, and has gained nothing else.
+spec fn Atlas.adds_just(self, earlier: Atlas, sightings: [Sighting]) -> Bool {
+  @clues == earlier.clues
+    and every seen in sightings {
+      every door in seen.doors { @finds.has(door.building) }
+    }
+    and every building, find in @finds {
+      earlier.finds.get(building) == find
+        or any seen in sightings { seen.doors.has(Place { building, spot: find.door }) }
+    }
+    and every street: Street {
+      @streets.has(street)
+        == (earlier.streets.has(street) or any seen in sightings { seen.streets.has(street) })
+    }
+    and every spot: Spot {
+      @searched.has(spot)
+        == (earlier.searched.has(spot) or any seen in sightings { seen.bare.has(spot) })
+    }
+}
+
+fn Atlas.record_doors(edit self, finder: Name, doors: [Place]) -> List<Discovery> {
+  claim every door in doors { @finds.has(door.building) }
+  claim every building, find in @finds {
+    (old @finds).get(building) == find or doors.has(Place { building, spot: find.door })
+  }
+
+  var discoveries = List<Discovery>()
+  for door in doors {
+    if @add_find(door.building, Find { door: door.spot, finder }) {
+      discoveries.push(:building(finder, door))
+    }
+  }
+
+  discoveries
+}
+
+fn Atlas.record_streets(edit self, finder: Name, seen: [Street]) -> List<Discovery> {
+  claim every street: Street {
+    @streets.has(street) == ((old @streets).has(street) or seen.has(street))
+  }
+
+  var discoveries = List<Discovery>()
+  for street in seen {
+    if @add_street(street) { discoveries.push(:street(finder, street)) }
+  }
+
+  discoveries
+}
 
 // ## Drawing conclusions
 

@@ -19,8 +19,33 @@ pub fn Explorer.act_at(edit self, hour: Size) {
   @acted_at = hour
 }
 
+// Returns each spot that the explorer steps on.
+pub fn Explorer.walk_toward(edit self, goal: Spot) -> List<Spot> {
+  // An explorer goes as far as their paces allow, and by a shortest way.
+  spec start = old @spot
+  claim result.size == min(old @paces, start.paces_to(goal)) and @paces == old @paces - result.size
+  claim @spot.paces_to(goal) == start.paces_to(goal) - result.size
+  claim every i, spot in result {
+    start.paces_to(spot) <= i + 1 and spot.paces_to(goal) == start.paces_to(goal) - i - 1
+  }
+
+  var route = List<Spot>()
+  while @step_toward(goal) {
+    invariant @paces == old @paces - route.size
+    invariant start.paces_to(@spot) <= route.size
+    invariant @spot.paces_to(goal) == start.paces_to(goal) - route.size
+    invariant every i, spot in route {
+      start.paces_to(spot) <= i + 1 and spot.paces_to(goal) == start.paces_to(goal) - i - 1
+    }
+
+    route.push(@spot)
+  }
+
+  route
+}
+
 // Takes one pace, or returns false if the explorer has arrived or is too tired.
-pub fn Explorer.step_toward(edit self, goal: Spot) -> Bool {
+fn Explorer.step_toward(edit self, goal: Spot) -> Bool {
   // An inscription's paces are the ones that an explorer walks: each is one spot, and one nearer.
   claim result == (old @spot != goal and old @paces > 0)
   claim if result {

@@ -1,30 +1,33 @@
 // Decides what counts as news, and words it.
+import ./atlas { Discovery }
+import ./clues { Place }
 import ./desert { Desert }
-import ./explorers { Name }
 import ./fences { Fence }
-import ./grid { Spot }
 import ./news { News }
 import ./view { View }
-import ./world { World }
+import ./world { Lookout, World }
 
-// Puts what an explorer can see in the atlas, and tells everyone what's new.
-pub fn survey(edit world: World, edit news: News, name: Name, from: Spot) {
+// Puts what the lookouts can see in the atlas, and tells everyone what's new.
+pub fn survey(edit world: World, edit news: News, lookouts: [Lookout]) {
   hour = world.desert.hour
   was_complete = world.atlas.is_complete()
-  for discovery in world.survey(name, from) {
-    news.announce(hour, match discovery {
-      :building(building, door) =>
-        "{name} has found the {building.title()}! Its {building.entrance} is at {door.label()}."
-      :street(street) =>
-        "{name} has charted {street.name}, from {street.start.label()} to {street.end.label()}."
-    })
-  }
-
+  announce(edit news, hour, world.survey(lookouts))
   if world.atlas.is_complete() and not was_complete {
     news.announce(
       hour,
       "Every building has been found. Let the sand come: the atlas keeps the city.",
     )
+  }
+}
+
+fn announce(edit news: News, hour: Size, discoveries: [Discovery]) {
+  for discovery in discoveries {
+    news.announce(hour, match discovery {
+      :building(name, Place { building, spot: door }) =>
+        "{name} has found the {building.title()}! Its {building.entrance} is at {door.label()}."
+      :street(name, street) =>
+        "{name} has charted {street.name}, from {street.start.label()} to {street.end.label()}."
+    })
   }
 }
 

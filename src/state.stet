@@ -6,7 +6,7 @@ import ./grid { Spot }
 import ./news { News }
 import ./refusal { Refusal }
 import ./reports
-import ./world { World }
+import ./world { Lookout, World }
 
 const max_explorers = 10_000
 
@@ -25,11 +25,12 @@ pub ExplorerIndexes is store.Indexes<Name, Explorer> {
   }
 }
 
+pub type Explorers = store.Table<Name, Explorer, store.InMemory, ExplorerIndexes>
+
 pub type State {
   worlds: store.Table<Int, World> = store.Table(max_rows: 1),
   pub news: News = News(),
-  pub explorers: store.Table<Name, Explorer, store.InMemory, ExplorerIndexes> =
-    store.Table(max_rows: max_explorers),
+  pub explorers: Explorers = store.Table(max_rows: max_explorers),
 }
 
 pub State is store.Tables
@@ -88,8 +89,6 @@ pub fn State.save_world(edit self, take changed: World) {
   if @worlds.read(world_key, saved => saved == changed) != true { @worlds.put(world_key, changed) }
 }
 
-// Every explorer keeps watch, even while their player is away. If several see something at once,
-// the credit goes to the one who acted last.
 pub fn State.pass_hour(edit self) {
   // **Whoever is put out stands above the entrance.**
   claim if (old self).is_valid() {
@@ -102,14 +101,22 @@ pub fn State.pass_hour(edit self) {
   var next = copy before
   next.pass_hour()
   reports.report_hour(edit @news, before.view(), next.view())
+  reports.survey(edit next, edit @news, lookouts(@explorers))
+  @save_world(next)
+}
 
-  var surveyed = Set<Spot>()
-  for row in @explorers.all_by(it => it.acted_at).reversed() {
+// Every explorer keeps watch, even while their player is away. If several see something at once,
+// the credit goes to the one who acted last.
+fn lookouts(everyone: Explorers) -> List<Lookout> {
+  claim every lookout in result { everyone.row(lookout.name)?.spot == lookout.spot }
+
+  var taken = Set<Spot>(), watching = List<Lookout>()
+  for row in everyone.all_by(it => it.acted_at).reversed() {
     spot = row.value().spot
-    if surveyed.add(spot) { reports.survey(edit next, edit @news, row.key(), spot) }
+    if taken.add(spot) { watching.push(Lookout { name: row.key(), spot }) }
   }
 
-  @save_world(next)
+  watching
 }
 
 // ## Explorers

@@ -18,7 +18,7 @@ test "a world can't be swapped for another, or for itself before a discovery" {
     if spot.x % 8 == 0 and spot.y % 8 == 0 {
       _ = explored.plant("ann", spot)
       for _ in 0..2 { explored.pass_hour() }
-      _ = explored.survey("ann", spot.moved(:west, 8))
+      _ = explored.survey([Lookout { name: "ann", spot: spot.moved(:west, 8) }])
     }
   }
 

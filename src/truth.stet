@@ -1,5 +1,5 @@
-// What an inscription means to a player, as NOTES.md has it. The claims judge the code by this, so
-// it mustn't call that code, or share its constants.
+// What bearings, distances and sight mean to a player, as NOTES.md has them. The claims judge the
+// code by this, so it mustn't call that code, or share its constants.
 import ./clues { Bearing, Clue }
 import ./grid { Spot }
 
@@ -11,6 +11,10 @@ spec fn shorter_way(from: Int, to: Int, around: Int) -> Int {
 }
 
 spec fn length(way: Int) -> Int { max(way, -way) }
+
+pub spec fn is_in_sight(place: Spot, from: Spot) -> Bool {
+  -6 <= shorter_way(from.x, place.x, 64) <= 6 and -6 <= shorter_way(from.y, place.y, 32) <= 6
+}
 
 pub spec fn lies(place: Spot, bearing: Bearing, from: Spot) -> Bool {
   east = shorter_way(from.x, place.x, 64)

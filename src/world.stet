@@ -2,16 +2,17 @@
 // secrecy.stet proves that players learn no more of it than they have discovered.
 import random
 import server/store
-import ./atlas { Atlas, Find }
+import ./atlas { Atlas, Discovery, Find, Sighting }
 import ./buildings { Building }
 import ./city { City }
-import ./clues { Clue }
+import ./clues { Clue, Place }
 import ./desert { Desert }
 import ./explorers { Name }
 import ./fences { Fence }
 import ./grid { Spot }
 import ./refusal { Refusal }
 import ./streets { Street }
+import ./truth
 import ./view { View }
 
 // An explorer sees this far to each side.
@@ -149,53 +150,124 @@ fn World.uncopied_in(self, room: Building) -> List<Clue> {
 
 // ## Looking around
 
-pub type Discovery = building(Building, Spot) | street(Street)
+pub data Lookout { name: Name, spot: Spot }
 
-// Puts all that can be seen from a spot in the atlas, and returns what's new.
-pub fn World.survey(edit self, surveyor: Name, from: Spot) -> List<Discovery> {
+// Puts all that the lookouts can see in the atlas, and returns what's new. The first to see
+// something gets the credit.
+pub fn World.survey(edit self, lookouts: [Lookout]) -> List<Discovery> {
   claim identical(@underground, old @underground)
 
-  in_sight = from.within(sight)
-  discoveries = @find_doors(surveyor, in_sight)
+  // A building is found, or a street charted, just when it shows to one of them.
+  claim every building: Building {
+    @atlas.finds.has(building)
+      == ((old @atlas).finds.has(building)
+        or any lookout in lookouts { (old self).shows_door(building, lookout.spot) })
+  }
+
+  claim every street in @city.streets {
+    @atlas.streets.has(street)
+      == ((old @atlas).streets.has(street)
+        or any lookout in lookouts { (old self).shows_street(street, lookout.spot) })
+  }
+
+  sightings = lookouts.map(lookout => @sighting(lookout))
+
+  prove every i, seen in sightings {
+    every building: Building {
+      seen.doors.has(Place { building, spot: @city.door(building) })
+        == @shows_door(building, lookouts[i].spot)
+    }
+  }
+
+  prove every i, seen in sightings {
+    every street in @city.streets {
+      seen.streets.has(street) == @shows_street(street, lookouts[i].spot)
+    }
+  }
+
+  prove every seen in sightings {
+    every building: Building {
+      if seen.bare.has(@city.door(building)) {
+        seen.doors.has(Place { building, spot: @city.door(building) })
+      }
+    }
+  }
+
+  discoveries = @atlas.record(sightings)
+  prove every building, find in @atlas.finds { find.door == @city.door(building) }
+  prove every building in Building.all {
+    @atlas.finds.has(building) or not (old @atlas).searched.has(@city.door(building))
+  }
+
+  prove every building in Building.all {
+    every seen in sightings {
+      @atlas.finds.has(building) or not seen.bare.has(@city.door(building))
+    }
+  }
+
+  prove every building in Building.all {
+    @atlas.finds.has(building) or not @atlas.searched.has(@city.door(building))
+  }
+
+  discoveries
+}
+
+fn World.sighting(self, lookout: Lookout) -> Sighting {
+  // No open door is overlooked, or the atlas would take its spot for empty ground. Nothing is seen
+  // that's buried or out of sight.
+  claim every door: Place {
+    result.doors.has(door)
+      == (door.spot == @city.door(door.building) and @shows_door(door.building, lookout.spot))
+  }
+
+  claim every spot: Spot { result.bare.has(spot) == @shows_ground(spot, lookout.spot) }
+  claim result.streets == @city.streets.filter(street => @shows_street(street, lookout.spot))
+
+  in_sight = spots_in_sight(lookout.spot)
   bare = in_sight.filter(spot => @desert.sand.depth(spot) == 0)
-  @atlas.add_searched(bare)
-  discoveries + @chart_streets(bare)
+  prove every spot: Spot { bare.has(spot) == @shows_ground(spot, lookout.spot) }
+  prove every street in @city.streets {
+    bare.any(spot => street.has(spot)) == @shows_street(street, lookout.spot)
+  }
+
+  visible =
+    Building.all.filter(building => @is_open(building) and in_sight.has(@city.door(building)))
+  Sighting {
+    surveyor: lookout.name,
+    doors: visible.map(building => Place { building, spot: @city.door(building) }),
+    streets: @city.streets.filter(street => bare.any(spot => street.has(spot))),
+    bare,
+  }
+}
+
+fn spots_in_sight(from: Spot) -> List<Spot> {
+  claim every spot: Spot { result.has(spot) == truth.is_in_sight(spot, from) }
+
+  spots = from.within(sight)
+  prove every spot: Spot {
+    if truth.is_in_sight(spot, from) { spots.has(spot) }
+  } by {
+    way = from.offset_to(spot)
+    prove spots[(way.south + 6) * 13 + way.east + 6] == spot
+  }
+
+  spots
 }
 
 fn World.is_open(self, building: Building) -> Bool {
   building.is_open_under(@desert.sand.depth(@city.door(building)))
 }
 
-fn World.find_doors(edit self, finder: Name, in_sight: [Spot]) -> List<Discovery> {
-  // No open door is overlooked, or the atlas would take its spot for empty ground.
-  claim every building in Building.all {
-    if @is_open(building) and in_sight.has(@city.door(building)) { @atlas.finds.has(building) }
-  }
+pub spec fn World.shows_door(self, building: Building, from: Spot) -> Bool {
+  door = @city.door(building)
+  truth.is_in_sight(door, from) and @desert.sand.depth(door) <= building.clearance
+}
 
-  visible =
-    Building.all.filter(building => @is_open(building) and in_sight.has(@city.door(building)))
-  var discoveries = List<Discovery>()
-  for done, building in visible {
-    invariant is_faithful(@atlas, @city)
-    invariant every earlier in visible[..done] { @atlas.finds.has(earlier) }
-
-    door = @city.door(building)
-    if @atlas.add_find(building, Find { door, finder }) {
-      discoveries.push(:building(building, door))
-    }
-  }
-
-  discoveries
+spec fn World.shows_ground(self, spot: Spot, from: Spot) -> Bool {
+  truth.is_in_sight(spot, from) and @desert.sand.depth(spot) == 0
 }
 
 // One paving stone is enough to chart a whole street.
-fn World.chart_streets(edit self, bare: [Spot]) -> List<Discovery> {
-  var discoveries = List<Discovery>()
-  for street in @city.streets {
-    if bare.any(spot => street.has(spot)) and @atlas.add_street(street) {
-      discoveries.push(:street(street))
-    }
-  }
-
-  discoveries
+pub spec fn World.shows_street(self, street: Street, from: Spot) -> Bool {
+  any spot: Spot { street.has(spot) and @shows_ground(spot, from) }
 }

@@ -2,6 +2,10 @@ fn World.pass_hours(edit self, hours: Int) {
   for _ in 0..hours { @pass_hour() }
 }
 
+fn World.look_from(edit self, name: Name, spot: Spot) -> List<Discovery> {
+  @survey([Lookout { name, spot }])
+}
+
 // Plants a fence upwind of a door, and waits for it to do its work.
 fn World.uncover(edit self, building: Building) -> Spot {
   door = @city.door(building)
@@ -12,17 +16,19 @@ fn World.uncover(edit self, building: Building) -> Spot {
 
 test "a door is found only once it's open and in sight, and stays found under the sand" {
   var world = World(each(1, 2, 3))
-  expect world.survey("ann", world.city.door(:mint)).all(found => found is not :building(:mint, _))
+  expect world.look_from("ann", world.city.door(:mint))
+    .all(found => found is not :building(_, Place { building: :mint, .. }))
 
   door = world.uncover(:mint)
-  _ = world.survey("ann", door.moved(:north, 7))
+  _ = world.look_from("ann", door.moved(:north, 7))
   expect not world.atlas.finds.has(:mint)
-  expect world.survey("bo", door.moved(:north, 6)).has(:building(:mint, door))
+  expect world.look_from("bo", door.moved(:north, 6))
+    .has(:building("bo", Place { building: :mint, spot: door }))
   expect world.atlas.is_on_street(door)
 
   world.pass_hours(72)
   expect world.desert.sand.depth(door) > 0
-  _ = world.survey("ann", door)
+  _ = world.look_from("ann", door)
   expect world.atlas.finds.get(:mint) == Find { door, finder: "bo" }
   expect world.atlas.is_on_street(door) and world.atlas.searched.has(door)
 }
@@ -38,7 +44,7 @@ test "the rules hold throughout any game" (seed: u64, steps: [Step; 8]) {
       :uncover(building) => world.visit(world.uncover(building))
       :visit(building) => world.visit(world.city.door(building))
       :fence(spot) => { _ = world.plant("ann", spot) }
-      :survey(spot) => { _ = world.survey("bo", spot) }
+      :survey(spot) => { _ = world.look_from("bo", spot) }
       :wait => world.pass_hours(12)
     }
 
@@ -52,7 +58,7 @@ test "the rules hold throughout any game" (seed: u64, steps: [Step; 8]) {
 }
 
 fn World.visit(edit self, door: Spot) {
-  _ = @survey("ann", door)
+  _ = @look_from("ann", door)
   _ = @enter("ann", door) catch _ { return }
   _ = @copy_inscriptions("ann")
 }
