@@ -1,5 +1,6 @@
 // The requests that change something. Each edits a draft of the State, which is thrown away if the
 // request is refused.
+import ./atlas { Atlas }
 import ./explorers { Explorer, Name }
 import ./fences
 import ./grid { Spot }
@@ -33,24 +34,39 @@ pub fn run(edit state: State, name: Name, action: Action) -> Text {
 
   var world = state.world(), explorer = state.explorer(name)
   explorer.act_at(world.desert.hour)
-  reply = match action {
-    :go(goal) => walk(edit world, edit state.news, name, edit explorer, goal)
+  reply = perform(edit world, edit state.news, name, edit explorer, action)
+  state.explorers.put(name, explorer)
+  state.save_world(world)
+  with_look(state, name, action, reply)
+}
+
+pub fn with_look(state: State, name: Name, action: Action, take reply: Text) -> Text {
+  if action is :copy_walls { reply } else { "{reply}\n{queries.look(state, name)}" }
+}
+
+pub fn perform(
+  edit world: World,
+  edit news: News,
+  name: Name,
+  edit explorer: Explorer,
+  action: Action,
+) -> Text {
+  claim world.real_city() == old world.real_city()
+
+  match action {
+    :go(goal) => walk(edit world, edit news, name, edit explorer, goal)
     :fence => plant(edit world, name, explorer.spot)
     :pull(spot) => {
       world.pull(name, spot else explorer.spot)
       "Your fence comes down."
     }
     :enter => "You climb in by the {world.enter(name, explorer.spot).entrance}."
-    :copy_walls => copy_walls(edit world, edit state.news, name)
+    :copy_walls => copy_walls(edit world, edit news, name)
     :leave => {
       world.leave(name)
       "You are out in the wind."
     }
   }
-
-  state.explorers.put(name, explorer)
-  state.save_world(world)
-  if action is :copy_walls { reply } else { "{reply}\n{queries.look(state, name)}" }
 }
 
 fn walk(
@@ -63,20 +79,33 @@ fn walk(
   claim world.real_city() == old world.real_city()
   claim every other, room in world.underground { (old world).underground.get(other) == room }
   claim if succeeds { not world.underground.has(name) }
-
-  destination: Spot = match goal {
-    :spot(spot) => spot
-    :building(building) => world.atlas.finds.get(building)?.door else fail Refusal.not_found_yet
-    :ahead(direction, paces) => explorer.spot.moved(direction, paces)
+  claim if succeeds {
+    result == describe_walk(explorer.spot, destination_of(goal, old explorer.spot, old world.atlas))
   }
 
+  destination = destination_of(goal, explorer.spot, world.atlas)
   world.leave(name)
   route = explorer.walk_toward(destination)
-  reports.survey(edit world, edit news, route.map(spot => Lookout { name, spot }))
+  reports.survey(edit world, edit news, lookouts_along(route, name))
+  describe_walk(explorer.spot, destination)
+}
 
-  if explorer.spot == destination { return "You walk to {destination.label()}." }
-  left = explorer.spot.paces_to(destination)
+fn describe_walk(reached: Spot, destination: Spot) -> Text {
+  if reached == destination { return "You walk to {destination.label()}." }
+  left = reached.paces_to(destination)
   "You stop for breath, {left.with_noun("pace", "paces")} short of {destination.label()}."
+}
+
+pub fn lookouts_along(route: [Spot], name: Name) -> List<Lookout> {
+  route.map(spot => Lookout { name, spot })
+}
+
+pub fn destination_of(goal: Goal, from: Spot, atlas: Atlas) -> Spot {
+  match goal {
+    :spot(spot) => spot
+    :building(building) => atlas.finds.get(building)?.door else fail Refusal.not_found_yet
+    :ahead(direction, paces) => from.moved(direction, paces)
+  }
 }
 
 fn plant(edit world: World, name: Name, spot: Spot) -> Text {

@@ -38,15 +38,23 @@ pub fn Atlas.add_find(edit self, building: Building, find: Find) -> Bool {
   true
 }
 
-pub fn Atlas.add_clue(edit self, clue: Clue) { @clues.push_unique(clue) }
+fn Atlas.add_clue(edit self, clue: Clue) { @clues.push_unique(clue) }
 
-pub fn Atlas.add_street(edit self, street: Street) -> Bool {
+pub fn Atlas.add_clues(edit self, copied: [Clue]) {
+  claim every clue: Clue {
+    @clues.has(clue) == ((old @clues).has(clue) or copied.has(clue))
+  }
+
+  for clue in copied { @add_clue(clue) }
+}
+
+fn Atlas.add_street(edit self, street: Street) -> Bool {
   if @streets.has(street) { return false }
   @streets.push(street)
   true
 }
 
-pub fn Atlas.add_searched(edit self, spots: [Spot]) { @searched.extend(spots) }
+fn Atlas.add_searched(edit self, spots: [Spot]) { @searched.extend(spots) }
 
 // What one explorer sees from one spot.
 pub data Sighting { surveyor: Name, doors: List<Place>, streets: List<Street>, bare: List<Spot> }

@@ -66,7 +66,7 @@ pub State is saved_state.Stored {
 
 // Whoever is in a building has its entrance as their spot, which is where they'll come out.
 pub spec fn State.is_valid(self) -> Bool {
-  current = @worlds.row(world_key) else return true
+  current = @saved_world() else return true
   every name, room in current.underground {
     @explorers.row(name) is some(explorer) and current.real_city().door(room) == explorer.spot
   }
@@ -81,11 +81,24 @@ pub fn State.begin(edit self, seed: u64) {
   if not @worlds.has(world_key) { @worlds.insert(world_key, World(seed)) }
 }
 
+pub spec fn State.saved_world(self) -> World? { @worlds.row(world_key) }
+
 pub fn State.world(self) -> World {
+  claim @saved_world() is some(saved) and identical(result, saved)
+
   @worlds.get(world_key) else panic("the world is made before anyone connects")
 }
 
 pub fn State.save_world(edit self, take changed: World) {
+  claim @saved_world() is some(saved)
+    and if (old self).saved_world() is some(was) and was == old changed {
+      identical(saved, was)
+    } else {
+      identical(saved, old changed)
+    }
+
+  claim @worlds.differs_only_at(old @worlds, world_key)
+
   if @worlds.read(world_key, saved => saved == changed) != true { @worlds.put(world_key, changed) }
 }
 
@@ -97,17 +110,13 @@ pub fn State.pass_hour(edit self) {
     }
   }
 
-  before = @world()
-  var next = copy before
-  next.pass_hour()
-  reports.report_hour(edit @news, before.view(), next.view())
-  reports.survey(edit next, edit @news, lookouts(@explorers))
+  next = reports.next_hour(@world(), edit @news, lookouts(@explorers))
   @save_world(next)
 }
 
 // Every explorer keeps watch, even while their player is away. If several see something at once,
 // the credit goes to the one who acted last.
-fn lookouts(everyone: Explorers) -> List<Lookout> {
+pub fn lookouts(everyone: Explorers) -> List<Lookout> {
   claim every lookout in result { everyone.row(lookout.name)?.spot == lookout.spot }
 
   var taken = Set<Spot>(), watching = List<Lookout>()
@@ -133,6 +142,8 @@ pub fn State.join(edit self, name: Name, key_hash: [u8; 32]) {
 }
 
 pub fn State.explorer(self, name: Name) -> Explorer {
+  claim @explorers.row(name) == result
+
   @explorers.get(name) else panic("an explorer is never removed")
 }
 

@@ -1,5 +1,7 @@
 // The sand, the city under it and what's known of that. The city is private to this module, and
 // secrecy.stet proves that players learn no more of it than they have discovered.
+part proofs/world
+
 import random
 import server/store
 import ./atlas { Atlas, Discovery, Find, Sighting }
@@ -11,7 +13,6 @@ import ./explorers { Name }
 import ./fences { Fence }
 import ./grid { Spot }
 import ./refusal { Refusal }
-import ./streets { Street }
 import ./truth
 import ./view { View }
 
@@ -25,6 +26,8 @@ pub type World {
   city: City,
 }
   claim is_faithful(@atlas, @city)
+  claim @atlas.finds.has(buildings.landmark)
+  claim every _, building in @underground { @atlas.finds.has(building) }
   // **Nobody is trapped underground:** whoever is in a building has an open door behind them.
   claim every _, building in @underground {
     @desert.sand.depth(@city.door(building)) <= building.clearance
@@ -83,9 +86,17 @@ pub fn World.pass_hour(edit self) {
   }
 
   @desert.pass_hour()
-  @underground.retain(
-    (_, building) => building.is_open_under(@desert.sand.depth(@city.door(building)))
-  )
+  empty_closed_rooms(edit @underground, @atlas, @desert)
+}
+
+pub fn World.an_hour_on(self) -> World {
+  var later = copy self
+  later.pass_hour()
+  later
+}
+
+fn empty_closed_rooms(edit underground: Map<Name, Building>, known: Atlas, now: Desert) {
+  underground.retain((_, room) => room.is_open_under(now.sand.depth(known.finds[room].door)))
 }
 
 // ## Rooms
@@ -123,9 +134,16 @@ pub fn World.leave(edit self, name: Name) {
 pub fn World.copy_inscriptions(edit self, name: Name) -> List<Clue> {
   claim identical(@underground, old @underground)
 
+  // Walls are only read from inside their room.
+  claim succeeds == @underground.has(name)
+  claim every each: Building {
+    @walls_left(each)
+      == if @underground.get(name) == each { [] } else { (old self).walls_left(each) }
+  }
+
   room = @underground.get(name) else fail Refusal.not_inside
   fresh = @uncopied_in(room)
-  for clue in fresh { @atlas.add_clue(clue) }
+  @atlas.add_clues(fresh)
   fresh
 }
 
@@ -160,28 +178,29 @@ pub fn World.survey(edit self, lookouts: [Lookout]) -> List<Discovery> {
   // A building is found, or a street charted, just when it shows to one of them.
   claim every building: Building {
     @atlas.finds.has(building)
-      == ((old @atlas).finds.has(building)
-        or any lookout in lookouts { (old self).shows_door(building, lookout.spot) })
+      == ((old @atlas).finds.has(building) or any lookout in lookouts {
+        truth.shows_door(@city, @desert.sand, building, lookout.spot)
+      })
   }
 
   claim every street in @city.streets {
     @atlas.streets.has(street)
       == ((old @atlas).streets.has(street)
-        or any lookout in lookouts { (old self).shows_street(street, lookout.spot) })
+        or any lookout in lookouts { truth.shows_street(@desert.sand, street, lookout.spot) })
   }
 
-  sightings = lookouts.map(lookout => @sighting(lookout))
+  sightings = @sightings(lookouts)
 
   prove every i, seen in sightings {
     every building: Building {
       seen.doors.has(Place { building, spot: @city.door(building) })
-        == @shows_door(building, lookouts[i].spot)
+        == truth.shows_door(@city, @desert.sand, building, lookouts[i].spot)
     }
   }
 
   prove every i, seen in sightings {
     every street in @city.streets {
-      seen.streets.has(street) == @shows_street(street, lookouts[i].spot)
+      seen.streets.has(street) == truth.shows_street(@desert.sand, street, lookouts[i].spot)
     }
   }
 
@@ -212,22 +231,35 @@ pub fn World.survey(edit self, lookouts: [Lookout]) -> List<Discovery> {
   discoveries
 }
 
+fn World.sightings(self, lookouts: [Lookout]) -> List<Sighting> {
+  lookouts.map(lookout => @sighting(lookout))
+}
+
 fn World.sighting(self, lookout: Lookout) -> Sighting {
   // No open door is overlooked, or the atlas would take its spot for empty ground. Nothing is seen
   // that's buried or out of sight.
   claim every door: Place {
     result.doors.has(door)
-      == (door.spot == @city.door(door.building) and @shows_door(door.building, lookout.spot))
+      == (door.spot == @city.door(door.building)
+        and truth.shows_door(@city, @desert.sand, door.building, lookout.spot))
   }
 
-  claim every spot: Spot { result.bare.has(spot) == @shows_ground(spot, lookout.spot) }
-  claim result.streets == @city.streets.filter(street => @shows_street(street, lookout.spot))
+  claim result.doors == truth.doors_shown(@city, @desert.sand, lookout.spot)
+    and result.surveyor == lookout.name
+  claim every spot: Spot {
+    result.bare.has(spot) == truth.shows_ground(@desert.sand, spot, lookout.spot)
+  }
+
+  claim result.streets == truth.streets_shown(@city, @desert.sand, lookout.spot)
 
   in_sight = spots_in_sight(lookout.spot)
   bare = in_sight.filter(spot => @desert.sand.depth(spot) == 0)
-  prove every spot: Spot { bare.has(spot) == @shows_ground(spot, lookout.spot) }
+  prove every spot: Spot {
+    bare.has(spot) == truth.shows_ground(@desert.sand, spot, lookout.spot)
+  }
+
   prove every street in @city.streets {
-    bare.any(spot => street.has(spot)) == @shows_street(street, lookout.spot)
+    bare.any(spot => street.has(spot)) == truth.shows_street(@desert.sand, street, lookout.spot)
   }
 
   visible =
@@ -258,16 +290,27 @@ fn World.is_open(self, building: Building) -> Bool {
   building.is_open_under(@desert.sand.depth(@city.door(building)))
 }
 
-pub spec fn World.shows_door(self, building: Building, from: Spot) -> Bool {
-  door = @city.door(building)
-  truth.is_in_sight(door, from) and @desert.sand.depth(door) <= building.clearance
+// ## When players can't tell two worlds apart
+
+// The two cities may differ in anything that the atlas lacks, except for how many inscriptions are
+// left in a building that has been found, which the atlas shows.
+pub spec fn look_alike(one: World, other: World) -> Bool {
+  opaque
+  identical(one.desert, other.desert)
+    and identical(one.atlas, other.atlas)
+    and identical(one.underground, other.underground)
+    and every room: Building {
+      if one.atlas.finds.has(room) { one.walls_left(room).size == other.walls_left(room).size }
+    }
 }
 
-spec fn World.shows_ground(self, spot: Spot, from: Spot) -> Bool {
-  truth.is_in_sight(spot, from) and @desert.sand.depth(spot) == 0
-}
-
-// One paving stone is enough to chart a whole street.
-pub spec fn World.shows_street(self, street: Street, from: Spot) -> Bool {
-  any spot: Spot { street.has(spot) and @shows_ground(spot, from) }
+// The same doors are open in sight of the spot, and the same streets have a bare stone there.
+pub spec fn show_the_same(one: World, other: World, from: Spot) -> Bool {
+  sand = one.desert.sand
+  doors = truth.doors_shown(one.city, sand, from)
+  truth.streets_shown(one.city, sand, from) == truth.streets_shown(other.city, sand, from)
+    and doors == truth.doors_shown(other.city, sand, from)
+    and every door in doors {
+      one.walls_left(door.building).size == other.walls_left(door.building).size
+    }
 }

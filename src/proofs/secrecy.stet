@@ -1,0 +1,178 @@
+// A lemma can't make a call that edits. So each `_in_both` function makes such calls on copies,
+// and the prover carries what it claims over to the real calls, which get the same arguments.
+part of secrecy
+
+// The parts of a State that an action works on.
+data Scene { world: World, news: News, explorer: Explorer }
+
+spec fn scenes_look_alike(one: Scene, other: Scene) -> Bool {
+  world.look_alike(one.world, other.world)
+    and identical(one.news, other.news)
+    and one.explorer == other.explorer
+}
+
+fn scene_of(game: State, name: Name) -> Scene {
+  var explorer = game.explorer(name)
+  explorer.act_at(game.world().desert.hour)
+  Scene { world: game.world(), news: copy game.news, explorer }
+}
+
+fn Scene.route_to(self, goal: Goal) -> List<Spot> {
+  var walker = copy @explorer
+  walker.walk_toward(actions.destination_of(goal, walker.spot, @world.atlas))
+}
+
+inline fn Scene.perform(edit self, name: Name, action: Action) -> Outcome<Text> fails nothing {
+  :replied(actions.perform(edit @world, edit @news, name, edit @explorer, action) catch refusal {
+    return :refused(refusal)
+  })
+}
+
+// What an action would do, short of saving it.
+fn rehearse(game: State, name: Name, action: Action) -> (Scene, Outcome<Text>) {
+  var scene = scene_of(game, name)
+  done = scene.perform(name, action)
+  (scene, done)
+}
+
+fn rehearse_in_both(one: State, other: State, name: Name, action: Action) -> Outcome<Text> {
+  proved require look_alike(one, other)
+  proved require if scene_of(one, name) returns mine and scene_of(other, name) returns theirs {
+    earns_the_same(mine, theirs, name, action)
+  }
+
+  spec first = rehearse(one, name, action)
+  spec second = rehearse(other, name, action)
+  claim result == first.1 and result == second.1
+  claim scenes_look_alike(first.0, second.0)
+  claim (one.world() == first.0.world) == (other.world() == second.0.world)
+
+  var scene = scene_of(one, name), other_scene = scene_of(other, name)
+  _ = perform_in_both(edit scene, edit other_scene, name, action)
+  (rehearsed, done) = rehearse(one, name, action)
+  prove identical(scene, rehearsed)
+  (other_rehearsed, _) = rehearse(other, name, action)
+  prove identical(other_scene, other_rehearsed)
+  done
+}
+
+// Runs the real action. Its claims tie that to a rehearsal, one game at a time.
+fn act(edit game: State, name: Name, action: Action) -> Outcome<Text> fails nothing {
+  spec scene = rehearse(old game, name, action).0
+  spec done = rehearse(old game, name, action).1
+  claim identical(game.news, scene.news)
+  claim if done is :replied(reply) {
+    result is :replied(whole) and whole == actions.with_look(game, name, action, reply)
+  }
+
+  claim if done is :replied(_) {
+    identical(game.explorers, with_explorer(old game.explorers, name, scene.explorer))
+  }
+
+  claim if done is :refused(_) {
+    result == done and identical(game.explorers, old game.explorers)
+  }
+
+  claim (old game).saved_world() is some(was)
+    and game.saved_world() is some(now)
+    and identical(now, if done is :refused(_) or was == scene.world { was } else { scene.world })
+
+  _ = rehearse(game, name, action)
+  :replied(actions.run(edit game, name, action) catch refusal { return :refused(refusal) })
+}
+
+fn with_explorer(everyone: Explorers, name: Name, explorer: Explorer) -> Explorers {
+  var changed = copy everyone
+  changed.put(name, explorer)
+  changed
+}
+
+fn look_in_both(one: State, other: State, name: Name, action: Action, reply: Str) -> Bool {
+  proved require look_alike(one, other)
+  claim result
+
+  actions.with_look(one, name, action, reply) == actions.with_look(other, name, action, reply)
+}
+
+fn perform_in_both(edit one: Scene, edit other: Scene, name: Name, action: Action) -> Bool
+    fails nothing {
+  proved require scenes_look_alike(one, other)
+  proved require earns_the_same(one, other, name, action)
+  claim result and scenes_look_alike(one, other)
+
+  if action is :go(goal) { return go_in_both(edit one, edit other, name, goal) }
+  one.perform(name, action) == other.perform(name, action)
+}
+
+fn go_in_both(edit one: Scene, edit other: Scene, name: Name, goal: Goal) -> Bool fails nothing {
+  proved require scenes_look_alike(one, other)
+  proved require earns_the_same(one, other, name, :go(goal))
+  claim result and scenes_look_alike(one, other)
+
+  to = actions.destination_of(goal, one.explorer.spot, one.world.atlas) catch _ {
+    return one.perform(name, :go(goal)) == other.perform(name, :go(goal))
+  }
+
+  var first = copy one, second = copy other
+  first.world.leave(name)
+  second.world.leave(name)
+  lookouts = actions.lookouts_along(first.explorer.walk_toward(to), name)
+  survey_in_both(edit first.world, edit second.world, edit first.news, edit second.news, lookouts)
+
+  told = one.perform(name, :go(goal))
+  prove identical(one, first)
+  other_told = other.perform(name, :go(goal))
+  prove identical(other.world, second.world) and identical(other.news, second.news)
+  prove one.explorer == other.explorer
+  prove told is :replied(_)
+  prove other_told is :replied(_)
+  prove told == other_told by { unfold actions.perform }
+  told == other_told
+}
+
+fn survey_in_both(
+  edit one: World,
+  edit other: World,
+  edit news: News,
+  edit other_news: News,
+  lookouts: [Lookout],
+) {
+  proved require world.look_alike(one, other) and identical(news, other_news)
+  proved require every lookout in lookouts { show_the_same(one, other, lookout.spot) }
+  claim world.look_alike(one, other) and identical(news, other_news)
+
+  var first = copy one, second = copy other
+  _ = world.surveys_agree(edit first, edit second, lookouts)
+  reports.survey(edit one, edit news, lookouts)
+  reports.survey(edit other, edit other_news, lookouts)
+}
+
+fn next_hour_in_both(
+  one: World,
+  other: World,
+  edit news: News,
+  edit other_news: News,
+  lookouts: [Lookout],
+) -> (World, World) {
+  proved require world.look_alike(one, other) and identical(news, other_news)
+  proved require if one.an_hour_on() returns later and other.an_hour_on() returns other_later {
+    every lookout in lookouts { show_the_same(later, other_later, lookout.spot) }
+  }
+
+  claim world.look_alike(result.0, result.1) and identical(news, other_news)
+
+  var first = one.an_hour_on(), first_news = copy news
+  var second = other.an_hour_on(), second_news = copy other_news
+  prove world.look_alike(first, second)
+  reports.report_hour(edit first_news, one.view(), first.view())
+  reports.report_hour(edit second_news, other.view(), second.view())
+  survey_in_both(edit first, edit second, edit first_news, edit second_news, lookouts)
+
+  next = reports.next_hour(one, edit news, lookouts)
+  prove identical(next, first)
+  prove identical(news, first_news)
+  other_next = reports.next_hour(other, edit other_news, lookouts)
+  prove identical(other_next, second)
+  prove identical(other_news, second_news)
+  (next, other_next)
+}
