@@ -1,0 +1,70 @@
+// Helpers for the tests that play a game by its typed lines, with no server.
+import random
+import sha256
+import ./actions
+import ./city { City }
+import ./explorers { Name }
+import ./grid { Spot }
+import ./protocol
+import ./queries
+import ./state { State }
+import ./world { World }
+
+// `city` is a copy of the secret, for a test to check the replies against.
+pub data Game { state: State, city: City }
+
+pub fn new_game(seed: u64) -> Game {
+  var state = State()
+  state.begin(seed)
+  for name in ["ann", "bo"] { state.join(name, sha256.sha256(name)) }
+  var rng = random.new(seed)
+  Game { state, city: City(edit rng) }
+}
+
+pub fn Game.world(self) -> World { @state.world() }
+
+// As in the store, a refusal leaves the State as it was.
+pub fn Game.play(edit self, name: Name, line: Str) -> Text {
+  match protocol.parse(line) {
+    :query(query) => queries.run(@state, name, query)
+    :action(action) => {
+      var draft = copy @state
+      reply = actions.run(edit draft, name, action)
+      @state = draft
+      reply
+    }
+    :quit => ""
+  }
+}
+
+pub fn Game.pass_hours(edit self, hours: Int) {
+  for _ in 0..hours { @state.pass_hour() }
+}
+
+pub fn Game.wait_at_camp(edit self, name: Name, sign: Str) {
+  while not @play(name, "go watchtower").contains(sign) { @state.pass_hour() }
+}
+
+fn spot_after(line: Str, prefix: Str) -> Spot? {
+  (x, y) = (try line.cut_text(prefix).1).cut(',')
+  Spot { x: try x.to_int(), y: try (try y).cut(' ').0.cut(',').0.to_int() }
+}
+
+// Plays one turn as a simple player would, who knows only what the replies say.
+pub fn Game.follow_the_atlas(edit self, name: Name) {
+  page = @play(name, "atlas")
+  lines = page.lines()
+  if lines.first_where(line => line.contains(", open, ")) is some(room) {
+    if @play(name, "go {room.cut(':').0}").starts_with("You walk") {
+      for line in ["enter", "copy"] { _ = @play(name, line) }
+    }
+  } else {
+    lead: Str =
+      lines.first_where(line => line.contains("to copy") or line.contains(", try ")) else return
+    site = spot_after(lead, ": at ") else spot_after(lead, ", try ") else panic("no spot")
+    upwind = site.moved(@world().desert.wind(), -3)
+    if @play(name, "go {upwind.label()}").starts_with("You walk") { _ = @play(name, "fence") }
+  }
+
+  @pass_hours(4)
+}
