@@ -1,4 +1,4 @@
-import ./games { new_game }
+import ./games { Game, new_game }
 
 // Reads the picture under a caption, as each spot's three characters without their spaces.
 fn read_picture(reply: Str, caption: Str) -> Map<Spot, Text> {
@@ -47,5 +47,121 @@ test "a forecast comes true, in any wind, across a change of wind, and when a fe
   expect compared > 150
   for spot, cell in read_picture(forecast, "The difference") {
     expect sand.depth(spot) - other_sand.depth(spot) == (if cell == "" { 0 } else { cell.to_int() })
+  }
+}
+
+fn count_of(count: Int, one: Str, many: Str) -> Text {
+  "{count} {if count == 1 { one } else { many }}"
+}
+
+fn real_status(building: Building, depth: Int) -> Text {
+  over = depth - building.clearance
+  if over <= 0 { "open" } else { "under {count_of(over, "foot", "feet")} of sand" }
+}
+
+// Has ann plant a fence, lets eight hours pass with it and without it, and words what happened as
+// the forecast should have.
+fn hindsight(game: Game) -> List<Text> {
+  var fenced = copy game, untouched = copy game, sentences = List<Text>()
+  _ = fenced.play("ann", "fence")
+  for fence in game.world().desert.fences {
+    if not fenced.world().desert.fences.has(fence) {
+      sentences.push("It would take the place of your fence at {fence.spot.label()}.")
+    }
+  }
+
+  fenced.pass_hours(8)
+  untouched.pass_hours(8)
+  sand = fenced.world().desert.sand
+  other_sand = untouched.world().desert.sand
+  lost = grid.all_spots().sum(spot => max(other_sand.depth(spot) - sand.depth(spot), 0))
+  sentences.push("It would move {count_of(lost, "foot", "feet")} of sand.")
+
+  known = game.world().atlas
+  for building in Building.all {
+    if known.finds.has(building) {
+      with_it = real_status(building, sand.depth(game.city.door(building)))
+      without = real_status(building, other_sand.depth(game.city.door(building)))
+      if with_it == without { continue }
+      sentences.push("The {building.title()} would be {with_it}, instead of {without}.")
+    } else if known.clues.any(clue => clue.subject == building) {
+      sites = known.sites(building)
+      shown = sites.count(site => sand.depth(site) <= building.clearance)
+      if shown == 0 { continue }
+      possible =
+        "{sites.size.with_commas()} possible {if sites.size == 1 { "site" } else { "sites" }}"
+      sentences.push("The {building.title()} would show at {shown} of its {possible}.")
+    }
+  }
+
+  sentences
+}
+
+// On ann's latest fence, and on and upwind of the doors of two found buildings and of one lead.
+fn telling_spots(game: Game) -> List<Spot> {
+  now = game.world()
+  var doors = copy now.atlas.finds.keys().first_items(2)
+  doors += now.atlas.clues
+    .map(clue => clue.subject)
+    .filter(lead => not now.atlas.finds.has(lead))
+    .first_items(1)
+  var spots = now.desert.fences.last_items(1).map(fence => fence.spot)
+  for building in doors {
+    spots.extend([game.city.door(building), game.city.door(building).moved(now.desert.wind(), -3)])
+  }
+
+  spots
+}
+
+test "every sentence of a forecast comes true, and none is left out" {
+  var told = List<Text>()
+  for seed in 1..=2 {
+    var game = new_game(u64(seed))
+    for _ in 0..5 {
+      for _ in 0..2 { game.follow_the_atlas("ann") }
+      for spot in telling_spots(game) {
+        var trial = copy game
+        while not trial.play("ann", "go {spot.label()}").starts_with("You walk") {
+          trial.pass_hours(1)
+        }
+
+        forecast = trial.play("ann", "forecast")
+        sentences = forecast.lines().filter(line => line.contains("would")).map(line => "{line}")
+        expect sentences == hindsight(trial)
+        told += sentences
+      }
+    }
+  }
+
+  for kind in [
+    "take the place", "would move", "would be open", "instead of open", "would show at",
+  ] {
+    expect told.any(sentence => sentence.contains(kind))
+  }
+}
+
+test "a forecast from afar is the one that's given on the spot, and plants nothing" {
+  var game = new_game(1)
+  for line in ["enter", "copy", "go 45 20"] { _ = game.play("ann", line) }
+  forecast = game.play("bo", "forecast 45 20")
+  expect forecast == game.play("ann", "forecast")
+  expect forecast.contains("A fence at 45,20, 8 hours from now:")
+  expect game.world().desert.fences.is_empty()
+}
+
+test "the wind turns when a forecast says that it will" {
+  var game = new_game(each(1, 2, 3)), outlooks = List<Text>(), winds = List<Text>()
+  for _ in 0..=72 {
+    outlooks.push(game.play("ann", "forecast").cut('\n').0)
+    winds.push(game.world().desert.wind().name)
+    game.pass_hours(1)
+  }
+
+  for hour in 0..72 {
+    midnight = hour / 24 * 24 + 24
+    expect winds[hour..midnight].all(wind => wind == winds[hour])
+    turn = "turns {winds[midnight]} in {count_of(midnight - hour, "hour", "hours")}"
+    outlook = if winds[midnight] == winds[hour] { "will tomorrow too" } else { turn }
+    expect outlooks[hour].ends_with("The wind drives the sand {winds[hour]}, and {outlook}.")
   }
 }
