@@ -13,3 +13,97 @@ test "a building's page marks each of its possible sites" {
     expect picture.count("?") + picture.count("X") == known.sites(building).size
   }
 }
+
+const whole_ruler = "   0    5    10   15   20   25   30   35   40   45   50   55   60"
+
+// Reads a close-up or a map of the whole desert by the numbers on its edges, as a player does.
+// Blank spots are left out.
+fn read_map(page: Str) -> Map<Spot, Text> {
+  lines = page.lines()
+  top = lines.find_where(line => line.get(2) == '|') else panic("there's no map")
+  ruler = lines[top - 1]
+  is_whole = ruler.starts_with(whole_ruler)
+
+  var marks = Map<Spot, Text>()
+  for line in lines.filter(each => each.get(2) == '|') {
+    y = line[..2].trim().to_int() else panic("no row number")
+    for at in 3..min(line.size, 3 + 64) {
+      if line[at] == ' ' { continue }
+      x = if is_whole {
+        at - 3
+      } else {
+        ruler[at - 1..at + 1].trim().to_int() else panic("no column")
+      }
+
+      marks[Spot { x, y }] = line[at..at + 1]
+    }
+  }
+
+  marks
+}
+
+fn spots_marked(marks: Map<Spot, Text>, signs: Str) -> Set<Spot> {
+  Set.of(marks.keys().filter(spot => signs.contains(marks[spot])))
+}
+
+test "a building's page marks just its possible sites, with the real door among them" {
+  var close_ups = 0, across_an_edge = 0, whole_maps = 0
+  for seed in 1..=3 {
+    var game = new_game(u64(seed))
+    for _ in 0..12 {
+      for _ in 0..3 { game.follow_the_atlas("ann") }
+      known = game.world().atlas
+      for building in Set.of(known.clues.map(clue => clue.subject)) {
+        if known.finds.has(building) { continue }
+        page = game.play("bo", "atlas {building.name}")
+        marks = read_map(page)
+        sites = spots_marked(marks, "?X")
+        expect sites.has(game.city.door(building))
+        expect sites == Set.of(known.sites(building))
+        expect sites.all(
+          site => (marks[site] == "X") == known.streets.any(street => street.has(site))
+        )
+        expect page.contains("{building.title()}: {sites.size} possible site")
+        expect sites.any(site => page.ends_with(", try {site.x},{site.y}"))
+
+        if page.contains(whole_ruler) {
+          whole_maps += 1
+        } else {
+          close_ups += 1
+          if page.contains("\n31|") and page.contains("\n 0|") { across_an_edge += 1 }
+        }
+      }
+    }
+  }
+
+  expect close_ups > 0 and across_an_edge > 0 and whole_maps > 0
+}
+
+test "the atlas's own map has each find, street and searched spot where it really is" {
+  var game = new_game(each(1, 2))
+  for _ in 0..20 { game.follow_the_atlas("ann") }
+  known = game.world().atlas
+  page = game.play("bo", "atlas")
+  marks = read_map(page)
+  expect known.finds.size > 2 and known.streets.size > 2
+
+  for building in Building.all {
+    door = game.city.door(building)
+    is_found = known.finds.has(building)
+    expect spots_marked(marks, building.letter()).keys() == if is_found { [door] } else { [] }
+    expect page.contains("{building.title()}: at {door.x},{door.y}") == is_found
+    for guess in spots_marked(marks, building.letter().lower_ascii()) {
+      expect known.allows(building, guess) and page.contains(", try {guess.x},{guess.y}")
+    }
+  }
+
+  for spot in grid.all_spots() {
+    mark = marks.get(spot) else " "
+    if mark[0].is_letter() { continue }
+    if known.streets.any(street => street.has(spot)) {
+      expect "-|+".contains(mark)
+    } else {
+      expect mark == if known.searched.has(spot) { "." } else { " " }
+    }
+  }
+}
