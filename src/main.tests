@@ -1,6 +1,11 @@
 // These tests run the real main on a simulated network, disk and clock.
+import random
 import tasks
 import server/scenarios { checkpoint, power_loss, send_sigterm, start, wait, write_bytes }
+import ./city { disguised }
+import ./games { new_game }
+import ./grid
+import ./world { with_city, World }
 
 with scenarios
 
@@ -171,4 +176,51 @@ test "whatever fails, a copy that anyone heard of stays in the atlas" {
       expect page.contains("possible site")
     }
   })
+}
+
+// All that a server with this world sends in the README's walkthrough, and to a stranger.
+fn transcript(buried: World) -> Text {
+  var heard = ""
+  scenarios.run(
+    () => serve_world(buried) catch _ { 1 },
+    settings: ["--listen", "127.0.0.1:8090"],
+    () => {
+      welcome = send("ann", "join ann")
+      resume = (welcome.cut_text("keep this line: ").1 else panic("couldn't join")).cut('\n').0
+      heard += welcome.replace(resume, "resume KEY")
+      for line in ["help", "join ann", "resume 0", "dig"] { heard += send("stranger", line) }
+      for line in ["go mint", "copy", "dig", "enter", "copy", "go 45 20", "enter", "fence"] {
+        heard += send("ann", line)
+      }
+
+      heard += await_news("ann", "has found the Dyeworks")
+      for line in [resume, "news", "quit"] { heard += send("later", line) }
+    },
+  )
+
+  heard
+}
+
+fn serve_world(buried: World) -> u8 {
+  with saved_state.Store = database.open_in("data", saved_state.Options {}) {
+    database.change(rules.no_caller(), (state, _) => state.save_world(buried))
+    database.upkeep().run(() => serve(cli.read<Options>("dunes").listen, 5s))
+  }
+
+  0
+}
+
+test "a server sends the same bytes, wherever the undiscovered part of its city lies" {
+  var game = new_game(1), rng = random.new(0)
+  real = game.world()
+  for line in ["enter", "copy", "go 45 20", "fence"] { _ = game.play("ann", line) }
+  var deep = grid.all_spots()
+  for _ in 0..24 {
+    sand = game.world().desert.sand
+    deep.retain(spot => sand.depth(spot) > 2)
+    game.pass_hours(1)
+  }
+
+  twin = with_city(real, disguised(game.city, game.world().atlas, deep, edit rng))
+  expect twin != real and transcript(twin) == transcript(real)
 }
