@@ -1,7 +1,10 @@
 // These tests run the real main on a simulated network, disk and clock.
 import random
 import tasks
-import server/scenarios { checkpoint, power_loss, send_sigterm, start, wait, write_bytes }
+import server/scenarios {
+  checkpoint, count_writes_containing, power_loss, send_sigterm, set_disk_fault, start, wait,
+  write_bytes, write_bytes_until,
+}
 import ./city { disguised }
 import ./games { new_game }
 import ./grid
@@ -223,4 +226,135 @@ test "a server sends the same bytes, wherever the undiscovered part of its city 
 
   twin = with_city(real, disguised(game.city, game.world().atlas, deep, edit rng))
   expect twin != real and transcript(twin) == transcript(real)
+}
+
+// Sends the same line many times at once, and returns how many weren't refused as too fast.
+fn flood(connection: Str, line: Str, times: Size) -> Int {
+  replies = write_bytes_until(
+    connection,
+    "{line}\n".repeat(times),
+    5s,
+    reply => reply.bytes().utf8_lossy().count("\n\n") == times,
+  )
+    .bytes()
+    .utf8_lossy()
+  expect replies.count("\n\n") == times
+  times - replies.count("! Not so fast. Try again in a second.\n")
+}
+
+test "an explorer may make 200 requests at once, and then 20 a second, over all their connections" {
+  with_server(() => {
+    resume = join("ann")
+    _ = join("bo")
+    _ = send("ann again", resume)
+
+    since = checkpoint()
+    expect flood("ann", "news", 250) == 200
+    expect flood("bo", "news", 250) == 200
+    wait(Duration.from_ms(2025 - (checkpoint().at - since.at)))
+    expect flood("ann again", "news", 250) == 40
+  })
+}
+
+test "a request that's too fast does nothing, and stops nobody from leaving or quitting for long" {
+  with_server(() => {
+    resume = join("ann")
+    expect send("ann", "enter").contains("You are inside")
+    replies = send("ann", "{"news\n".repeat(200)}leave\nquit")
+    expect replies.ends_with("! Not so fast. Try again in a second.\n\nGoodbye.\n\n")
+
+    expect send("later", resume).contains("You are inside")
+    expect send("later", "leave").starts_with("You are out in the wind.")
+  })
+}
+
+// The game stands still on this server, so that long waits are cheap.
+fn with_still_server(scenario: fn()) {
+  scenarios.run(
+    main,
+    settings: ["--listen", "127.0.0.1:8090", "--seed", "1", "--hour", "100h"],
+    scenario,
+  )
+}
+
+// A scene's clients all have one address, so test/addresses.py tries a second.
+test "an address may try to join 200 times in a day, and can still sign in after that" {
+  with_still_server(() => {
+    resume = join("ann")
+    tries = send("new", "{"join ann\n".repeat(198)}join bo")
+    expect tries.count("! That name is taken.") == 198 and tries.contains("Welcome, bo.")
+    expect send("cy", "join cy").contains("! Too many explorers have joined from your address.")
+    expect send("cy", resume).starts_with("Welcome back, ann.")
+
+    wait(23h + 59m)
+    expect send("too soon", "join cy").contains("! Too many explorers")
+    wait(2m)
+    expect send("next day", "join cy").contains("Welcome, cy.")
+  })
+}
+
+fn expect_to_be_dropped_after(connection: Str, silence: Duration) {
+  wait(silence - 2s)
+  expect not write_bytes(connection, "", 200ms).is_closed()
+  wait(2s)
+  farewell = write_bytes(connection, "", 200ms)
+  expect farewell.bytes().ends_with("! You have been quiet for a long time. Goodbye.\n\n")
+  expect farewell.is_closed()
+}
+
+test "a stranger is dropped after five minutes of silence, and a player after an hour" {
+  with_still_server(() => {
+    _ = join("ann")
+    _ = receive("stranger")
+    expect_to_be_dropped_after("stranger", 5m)
+    expect send("ann", "look").contains("You are at")
+    expect_to_be_dropped_after("ann", 1h)
+  })
+}
+
+test "hearing news doesn't keep a silent player connected" {
+  with_still_server(() => {
+    _ = join("ann")
+    wait(30m - 500ms)
+    _ = send("bo", "join bo\nenter\ncopy")
+    expect receive("ann").contains("* bo has copied")
+    expect_to_be_dropped_after("ann", 30m)
+  })
+}
+
+test "a line may have 256 bytes and no more, before signing in and after" {
+  with_still_server(() => {
+    if each(false, true) { _ = join("ann") }
+    expect not write_bytes("ann", "{"help".pad_end(256)}\n", 1s).is_closed()
+    farewell = write_bytes("ann", "{"help".pad_end(257)}\n", 1s)
+    expect farewell.bytes() == "! That line is too long. Goodbye.\n\n".bytes
+      and farewell.is_closed()
+  })
+}
+
+test "no hour passes while the server is stopped, or can't save" {
+  with_server(() => {
+    resume = join("ann")
+    send_sigterm()
+    wait(1m)
+    start([])
+    expect send("later", resume).contains("Day 1, 00:00.")
+
+    set_disk_fault(:full)
+    wait(21s)
+    expect send("later", "look").contains("Day 1, 00:00.")
+    set_disk_fault(:ok)
+    wait(5s)
+    expect send("later", "look").contains("Day 1, 01:00.")
+  })
+}
+
+test "a key is never saved or logged" {
+  with_server(() => {
+    since = checkpoint()
+    resume = join("ann")
+    expect send("later", resume).contains("Welcome back")
+    key = resume.trim_prefix("resume ")
+    expect key.size == 32 and count_writes_containing(key) == 0 and not since.was_logged(key)
+  })
 }
