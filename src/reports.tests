@@ -1,0 +1,95 @@
+import ./buildings { Building }
+import ./explorers { Name }
+import ./games { Game, new_game }
+import ./refusal { Refusal }
+
+// The news that someone hears while something happens.
+fn heard_by(edit game: Game, name: Name, event: fn(edit Game) fails Refusal) -> List<Text> {
+  bookmark = game.state.news.end_for(name)
+  event(edit game)
+  game.state.news.since(name, bookmark).map(item => item.text)
+}
+
+fn is_tower_open(game: Game) -> Bool {
+  game.world().desert.sand.depth(game.city.door(:watchtower)) <= 5
+}
+
+test "everyone hears in the hour that a room is buried or opens again, until it has been copied" {
+  var game = new_game(1), changes = 0
+  is_copied = each(false, true)
+  if is_copied {
+    for line in ["enter", "copy", "leave"] { _ = game.play("ann", line) }
+  }
+
+  for _ in 0..240 {
+    was_open = is_tower_open(game)
+    heard = heard_by(edit game, "bo", (edit now) => now.pass_hours(1))
+    var expected = List<Text>()
+    if is_tower_open(game) != was_open {
+      changes += 1
+      status = if was_open { "buried" } else { "open" }
+      if not is_copied {
+        expected.push("The parapet of the Watchtower is {status} again.")
+      }
+    }
+
+    expect heard.filter(item => item.contains("Watchtower")) == expected
+  }
+
+  expect changes >= 2
+}
+
+test "each find is told once, at its real door, and the last is followed once by the end" {
+  var game = new_game(each(1, 2)), heard = List<Text>()
+  finale = "Every building has been found. Let the sand come: the atlas keeps the city."
+  while game.world().atlas.finds.size < 20 {
+    expect not heard.has(finale) and game.world().desert.day() < 30
+    heard += heard_by(edit game, "bo", (edit now) => now.follow_the_atlas("ann"))
+  }
+
+  expect heard.has(finale)
+  for _ in 0..6 {
+    heard += heard_by(edit game, "bo", (edit now) => now.follow_the_atlas("ann"))
+  }
+
+  finds = heard.filter(item => item.contains("found"))
+  expect finds.size == 20 and finds[19] == finale
+
+  for building in Building.all.filter(each => each is not :watchtower) {
+    door = game.city.door(building)
+    item = " has found the {building.title()}! Its {building.entrance} is at {door.x},{door.y}."
+    expect finds.any(find => find.ends_with(item))
+  }
+}
+
+test "of two who see a door open in the same hour, whoever acted last gets the credit" {
+  var game = new_game(1)
+  for line in ["go 45 20", "fence"] { _ = game.play("ann", line) }
+  _ = game.play("bo", each("go 45 20", "go 46 20"))
+  game.pass_hours(1)
+  last: Name = each("ann", "bo")
+  _ = game.play(last, "leave")
+
+  heard = heard_by(edit game, "ann", (edit now) => now.pass_hours(20))
+  expect heard.has("{last} has found the Dyeworks! Its courtyard is at 44,21.")
+}
+
+test "a door that opened with nobody in sight is found by whoever walks past" {
+  var game = new_game(1)
+  _ = game.play("bo", "go 20 10")
+  for line in ["go 45 20", "fence", "go 51 20"] { _ = game.play("ann", line) }
+  game.pass_hours(20)
+  expect game.play("ann", "go dyeworks") fails :not_found_yet
+
+  heard = heard_by(edit game, "bo", (edit now) => { _ = now.play("ann", "go 37 20") })
+  expect heard.has("ann has found the Dyeworks! Its courtyard is at 44,21.")
+}
+
+test "`news` shows the last 20 items, oldest first, each with its time" {
+  var game = new_game(1)
+  expect game.play("ann", "news") == "Nothing has happened yet."
+  for hour in 0..30 { game.state.news.announce(hour, "item {hour}") }
+
+  page = game.play("ann", "news")
+  expect page.starts_with("Day 1, 10:00: item 10\n") and page.ends_with("\nDay 2, 05:00: item 29")
+}
