@@ -32,6 +32,9 @@ pub fn run(edit state: State, name: Name, action: Action) -> Text {
     state.explorer(name).spot == before.real_city().door(room)
   }
 
+  // Only planting or pulling a fence can spoil a forecast.
+  claim if action is not :fence | :pull(_) { state.world().desert == before.desert }
+
   var world = state.world(), explorer = state.explorer(name)
   explorer.act_at(world.desert.hour)
   reply = perform(edit world, edit state.news, name, edit explorer, action)
@@ -52,6 +55,7 @@ pub fn perform(
   action: Action,
 ) -> Text {
   claim world.real_city() == old world.real_city()
+  claim if action is not :fence | :pull(_) { world.desert == old world.desert }
 
   match action {
     :go(goal) => walk(edit world, edit news, name, edit explorer, goal)

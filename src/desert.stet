@@ -54,6 +54,9 @@ pub fn Desert.wind(self) -> Direction { @wind_on(@day()) }
 
 // Returns the fence that the owner had to take down for this one, if there was one.
 pub fn Desert.plant(edit self, owner: Name, spot: Spot) -> Fence? {
+  // Nobody can plant over someone else's fence.
+  claim every fence in old @fences { fence.owner == owner or @fences.has(fence) }
+
   if @fences.any(fence => fence.spot == spot and fence.owner != owner) { fail Refusal.spot_fenced }
 
   own = @fences.filter(fence => fence.owner == owner)
@@ -80,6 +83,13 @@ pub fn Desert.forecast(self) -> Desert {
   var future = copy self
   for _ in 0..forecast_hours { future.pass_hour() }
   future
+}
+
+// For claims, which can't call a method that edits.
+pub fn Desert.an_hour_on(self) -> Desert {
+  var later = copy self
+  later.pass_hour()
+  later
 }
 
 pub fn Desert.pass_hour(edit self) {

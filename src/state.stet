@@ -1,6 +1,7 @@
 // What's saved, and the rules that every change to it has to follow.
 import server/saved_state
 import server/store
+import ./desert { Desert }
 import ./explorers { Explorer, Name }
 import ./grid { Spot }
 import ./news { News }
@@ -110,8 +111,26 @@ pub fn State.pass_hour(edit self) {
     }
   }
 
+  claim @world().desert == (old self).world().desert.an_hour_on()
+
   next = reports.next_hour(@world(), edit @news, lookouts(@explorers))
   @save_world(next)
+}
+
+// **The desert that's forecast is the one that eight hours bring.** Nothing calls this.
+pub fn forecast_comes_true(edit state: State) -> Bool {
+  claim result
+
+  start = state.world().desert
+  predicted = start.forecast()
+  for hour in 0..8 {
+    invariant state.saved_world() is some(now)
+      and now.desert == Desert.forecast.given(start).after(hour).future
+
+    state.pass_hour()
+  }
+
+  state.world().desert == predicted
 }
 
 // Every explorer keeps watch, even while their player is away. If several see something at once,
