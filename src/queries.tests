@@ -1,0 +1,43 @@
+import ./games { new_game }
+
+test "`look` and `map` show the sand where it lies, across the edges of the desert" {
+  var game = new_game(1)
+  _ = game.play("ann", "go 63 31")
+  game.pass_hours(each(0, 30))
+  sand = game.world().desert.sand
+
+  near = game.play("ann", "look")
+  rows = near.lines()
+  expect rows[1] == "    57 58 59 60 61 62 63  0  1  2  3  4  5"
+  for south in 0..13 {
+    y = (25 + south) % 32
+    depths = List.filled_by(13, east => {
+      if east == 6 and south == 6 { return "  @" }
+      "{sand.depths[y * 64 + (57 + east) % 64]}".pad_start(3)
+    })
+
+    expect rows[2 + south] == "{y}|".pad_start(3) + depths.join("")
+  }
+
+  whole = game.play("ann", "map")
+  for y, row in whole.lines()[2..34] {
+    var shades = List.filled_by(64, x => ".   ::~~^"[min(sand.depths[y * 64 + x], 8)])
+    if y == 31 { shades[63] = '@' }
+    camp = game.world().camp()
+    if y == camp.y {
+      shades[camp.x] = if sand.depth(camp) <= 5 { 'W' } else { 'w' }
+    }
+
+    expect row[3..67].bytes == shades
+  }
+}
+
+test "an explorer is left off other people's maps after 72 hours without acting" {
+  var game = new_game(1)
+  _ = game.play("bo", "e")
+  game.pass_hours(72)
+  expect game.play("ann", "look").contains("Nearby: bo") and game.play("ann", "map").contains("&")
+  game.pass_hours(1)
+  expect not game.play("ann", "look").contains("Nearby")
+    and not game.play("ann", "map").contains("&")
+}
