@@ -35,6 +35,7 @@ fn announce(edit news: News, hour: Size, discoveries: [Discovery]) {
 pub fn next_hour(now: World, edit news: News, lookouts: [Lookout]) -> World {
   claim result.desert.hour == now.desert.hour + 1 and result.real_city() == now.real_city()
   claim result.desert == now.desert.an_hour_on()
+  claim every name, room in result.underground { now.underground.get(name) == room }
 
   var next = now.an_hour_on()
   report_hour(edit news, now.view(), next.view())

@@ -111,6 +111,7 @@ pub fn State.pass_hour(edit self) {
     }
   }
 
+  claim if (old self).is_valid() { @is_valid() }
   claim @world().desert == (old self).world().desert.an_hour_on()
 
   next = reports.next_hour(@world(), edit @news, lookouts(@explorers))
