@@ -6,7 +6,7 @@ import tasks
 import server/listener
 import server/rules
 import server/saved_state
-import ./secrecy
+import ./secrecy  // so that its claims are proved
 import ./state { database }
 import ./talk
 

@@ -96,9 +96,10 @@ pub fn hours_keep_the_secret(edit one: State, edit other: State) fails nothing {
   }
 
   other.pass_hour()
-  prove identical(other.saved_world(), some(other_next)) and identical(other.news, other_news) by {
-    unfold State.pass_hour
-  }
+
+  // Without these two steps apart, the search is a long one.
+  prove identical(other.news, other_news) by { unfold State.pass_hour }
+  prove identical(other.saved_world(), some(other_next)) by { unfold State.pass_hour }
 }
 
 // **Whether someone may join, and where they start, doesn't depend on the secret.**

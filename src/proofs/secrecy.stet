@@ -126,7 +126,6 @@ fn go_in_both(edit one: Scene, edit other: Scene, name: Name, goal: Goal) -> Boo
   prove one.explorer == other.explorer
   prove told is :replied(_)
   prove other_told is :replied(_)
-  prove told == other_told by { unfold actions.perform }
   told == other_told
 }
 
@@ -163,7 +162,6 @@ fn next_hour_in_both(
 
   var first = one.an_hour_on(), first_news = copy news
   var second = other.an_hour_on(), second_news = copy other_news
-  prove world.look_alike(first, second)
   reports.report_hour(edit first_news, one.view(), first.view())
   reports.report_hour(edit second_news, other.view(), second.view())
   survey_in_both(edit first, edit second, edit first_news, edit second_news, lookouts)

@@ -5,13 +5,9 @@ proof fn sightings_agree(one: World, other: World, lookout: Lookout) {
   require identical(one.desert, other.desert) and show_the_same(one, other, lookout.spot)
   require one.sighting(lookout) returns _ and other.sighting(lookout) returns _
   claim identical(one.sighting(lookout), other.sighting(lookout))
-
-  prove one.sighting(lookout).doors == other.sighting(lookout).doors
-  prove one.sighting(lookout).streets == other.sighting(lookout).streets
-  prove one.sighting(lookout).bare == other.sighting(lookout).bare
 }
 
-fn all_sightings_agree(one: World, other: World, lookouts: [Lookout]) -> ProofOnly<Bool> {
+fn all_sightings_agree(one: World, other: World, lookouts: [Lookout]) {
   proved require identical(one.desert, other.desert)
   proved require every lookout in lookouts { show_the_same(one, other, lookout.spot) }
   claim identical(one.sightings(lookouts), other.sightings(lookouts))
@@ -21,8 +17,6 @@ fn all_sightings_agree(one: World, other: World, lookouts: [Lookout]) -> ProofOn
   prove every i, lookout in lookouts { identical(seen[i], other_seen[i]) } by {
     sightings_agree(one, other, lookout)
   }
-
-  proof_only(true)
 }
 
 pub fn surveys_agree(edit one: World, edit other: World, lookouts: [Lookout]) -> Bool {
@@ -30,7 +24,7 @@ pub fn surveys_agree(edit one: World, edit other: World, lookouts: [Lookout]) ->
   proved require every lookout in lookouts { show_the_same(one, other, lookout.spot) }
   claim result and look_alike(one, other)
 
-  _ = all_sightings_agree(one, other, lookouts)
+  all_sightings_agree(one, other, lookouts)
   prove every lookout in lookouts {
     every room: Building {
       if truth.shows_door(one.city, one.desert.sand, room, lookout.spot) {
@@ -51,8 +45,5 @@ pub fn surveys_agree(edit one: World, edit other: World, lookouts: [Lookout]) ->
   found = one.survey(lookouts)
   other_found = other.survey(lookouts)
   prove identical(one.atlas, other.atlas)
-  prove found == other_found
-  prove every room: Building { one.walls_left(room) == (old one).walls_left(room) }
-  prove every room: Building { other.walls_left(room) == (old other).walls_left(room) }
   found == other_found
 }
