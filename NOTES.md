@@ -4,19 +4,24 @@
 - The spec doesn't say what follows the last discovery. Since no discovery may be erased, the city
   stays as it is, and the dunes go on. A new city takes a new data folder.
 - It doesn't say who may play. Anyone who can reach the port can join, and nothing is encrypted.
+- It doesn't say whether the number of inscriptions in a room is secret. The atlas shows it once the
+  building is found. That's a faint hint, since a room with more neighbors has more of them.
 
 ## Rules that must always hold
 1. Sand is only moved. The desert's total never changes.
 2. Every inscription is true.
 3. The atlas never rules out the place where a building really is.
 4. A discovery is never erased, by the sand or by a restart.
-5. Nobody is trapped underground.
+5. Nobody is trapped underground, and whoever comes out stands above the entrance.
 6. A forecast comes true, unless somebody plants or pulls a fence in the meantime.
+7. No reply, refusal or news gives away where an unfound building or street lies, or what an
+   uncopied wall says.
 
 ## Other rules
 - The desert is 64 by 32 spots. Distances and bearings go the shortest way round, and on a tie that's
   west or north.
 - "East" means more than twice as far east as north or south, and so on. The rest are diagonals.
+  A spot has no bearing from itself.
 - The wind only turns at midnight, and blows east on six days in ten.
 - Time passes while nobody is connected, but not while the server is stopped or can't save.
 - A fence is three spots wide, and stands across the wind that it was planted in. It works backward in
@@ -32,11 +37,15 @@
   distance, but a trail of whole ones leads from the Watchtower to every building.
 - The atlas rules out ground that was seen bare. Every entrance is on a street, so it favors sites on
   charted streets, but keeps the others.
-- An explorer can save up 40 paces. Leaving a room costs none, and walking leaves it first.
+- An explorer can save up 40 paces. Leaving a room costs none, and walking leaves it first, even
+  with none left. A walk that's refused doesn't.
 - When an entrance closes, those inside are put on the surface above it, whether connected or not.
 - An explorer who hasn't acted for 72 hours of the game is left off other people's maps.
+- Everyone hears when a found room is buried or opens again, but only while it has something to copy.
+  They hear once that every building has been found, after the other finds of that walk or hour.
 - The latest 100 items of public news are kept, and 20 for each explorer. `news` shows the last 20.
 - Before signing in, a line that isn't `join`, `resume` or `help` ends the connection. So do five
   minutes of silence, or an hour once signed in, and any line of over 256 bytes.
 - There's room for 10,000 explorers. An address may try to join 200 times a day, and an explorer may
-  make 20 requests a second, in bursts of 200. A lost key can't be recovered.
+  make 20 requests a second, in bursts of 200. `quit` and lines that aren't commands don't count, and a
+  restart resets both counts. A lost key can't be recovered.

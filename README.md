@@ -37,18 +37,34 @@ with `*`.
 
 ## What's proved
 
-- **Sand is only moved.** Nothing that can be done to the world changes its total.
-- **Every inscription is true,** in every city: its bearing and its range of paces fit where the two
-  buildings really are. Putting that into words is only tested.
-- **A building's real place is always among the atlas's possible sites.** That clues do narrow the
-  sites, and how they're drawn, is only tested. The site that it says to try is just a guess.
-- **No building, street, inscription or searched ground ever leaves the atlas.**
-- **Nobody is ever inside a building whose entrance is buried,** nobody is turned out of one that's
-  still open, and the world never refuses to let them leave. The commands that ask it are only tested.
-- Pulling a fence never takes down somebody else's.
+- **Sand is only moved.** No change that the server saves alters its total.
+- **No building, street, inscription or searched ground ever leaves the atlas.** This rule and the one
+  above are also checked before every save.
+- **Every inscription is true,** in every city. Its bearing follows the "more than twice as far" rule,
+  and its paces go the shortest way round. src/truth.stet says what that means, apart from the code
+  that carves it. Putting it into words is only tested.
+- **A building's real place is always among the atlas's possible sites.** Until it's found, a spot is
+  ruled out just when it's been seen bare, or would make a copied inscription false. How the sites are
+  drawn is only tested, and the one that it says to try is just a guess.
+- **Nobody is trapped.** Nobody is ever inside a building whose entrance is buried, or turned out of one
+  that's still open. `leave` and `go` get an explorer out, even with no paces left, unless it's `go` to
+  a building that hasn't been found. Whoever leaves or is put out stands above the entrance.
+- **The game keeps its secret.** No reply, refusal or news depends on where the unfound buildings and
+  streets lie, or on what the uncopied walls say. A walk or an hour reveals only the open doors and the
+  streets with a bare stone in an explorer's sight, and `copy` only the walls of that room. How many
+  inscriptions a found building has is public.
+- **The sand that a forecast works out is what eight hours bring,** and no command but `fence` and
+  `pull` changes that. That its pictures and sentences report it rightly, for the fence that's then
+  planted, is only tested.
+- Planting or pulling a fence never takes down somebody else's.
 
-The total of sand and the atlas's discoveries are also checked before every save.
+The proofs about commands start once a line has been read as one, and end with the reply's text. So a
+`leave` can still be refused for coming too fast, or fail to be saved. Reading lines, signing in with a
+key, and sending replies and news are only tested, which includes that they keep the secret. So is that
+no command panics. The proofs trust Stet's store. Nothing checks what a reply's timing gives away, and
+whoever knows or works out the seed knows the city.
 
-The rest is only tested. That includes that forecasts come true, that fences bare the ground and the
-sand returns, that following the atlas finds the whole city, that players can act at the same time,
-and that what was confirmed survives a crash, a power failure or a bad disk.
+The rest is only tested. That includes that fences bare the ground and the sand returns, that
+following the atlas finds the whole city, what the news says and when, the limits and timeouts, that
+players can act at the same time, and that what was confirmed survives a crash, a power failure or a
+bad disk.
