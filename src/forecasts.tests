@@ -165,3 +165,12 @@ test "the wind turns when a forecast says that it will" {
     expect outlooks[hour].ends_with("The wind drives the sand {winds[hour]}, and {outlook}.")
   }
 }
+
+test "a forecast says where the sand goes when the wind is about to carry it out of the picture" {
+  var game = new_game(1)
+  game.pass_hours(47)
+  forecast = game.play("ann", "forecast 30 15")
+  expect forecast.contains("The wind drives the sand west, and turns east in 1 hour.")
+  expect forecast.contains("It would move 71 feet of sand.")
+  expect forecast.contains("feet to the east")
+}
