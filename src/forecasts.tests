@@ -1,3 +1,4 @@
+import ./clues
 import ./games { Game, new_game }
 
 // Reads the picture under a caption, as each spot's three characters without their spaces.
@@ -173,4 +174,48 @@ test "a forecast says where the sand goes when the wind is about to carry it out
   expect forecast.contains("The wind drives the sand west, and turns east in 1 hour.")
   expect forecast.contains("It would move 71 feet of sand.")
   expect forecast.contains("feet to the east")
+}
+
+// Reads the feet of sand that are said to land outside the picture, by the words of their bearing.
+fn read_overflow(reply: Str) -> Map<Text, Int> {
+  rest = reply.cut_text("outside the picture: ").1 else return Map()
+  var amounts = Map<Text, Int>()
+  for phrase in rest.cut('.').0.split_text(", ") {
+    [count, _, "to", "the", bearing] = phrase.words().list() else panic("no bearing")
+    amounts[bearing] = count.to_int() else panic("no amount")
+  }
+
+  amounts
+}
+
+test "every foot that a fence sends anywhere is in the forecast's picture, or has its bearing told" (
+  seed: u64,
+  hour: u8,
+  spot: Spot,
+) {
+  var untouched = copy new_game(seed).world().desert
+  for _ in 0..hour % 48 { untouched.pass_hour() }
+  forecast = describe(untouched, Atlas(), "ann", spot)
+  picture = read_picture(forecast, "The difference")
+
+  var fenced = copy untouched
+  _ = fenced.plant("ann", spot)
+  for _ in 0..8 {
+    fenced.pass_hour()
+    untouched.pass_hour()
+  }
+
+  var outside = Map<Text, Int>()
+  for place in grid.all_spots() {
+    landed = fenced.sand.depth(place) - untouched.sand.depth(place)
+    if landed <= 0 { continue }
+    if picture.get(place) is some(cell) {
+      expect cell == "+{landed}"
+    } else {
+      bearing = clues.bearing(spot, place) else panic("the fence isn't in the picture")
+      outside.get_or_insert(bearing.words, 0) += landed
+    }
+  }
+
+  expect read_overflow(forecast) == outside
 }
