@@ -28,6 +28,8 @@
   the opposite wind, and does nothing in one that blows along it.
 - Two fences can't have the same middle. Planting on your own renews it, and turns it to the wind.
 - Where one fence's drift meets the ground that another scours, the scouring wins.
+- A forecast draws a strip along today's wind. It gives the rest of the sand by its bearing from the
+  fence.
 - Each kind of building is open under its own depth of sand: 0 to 2 feet, or 5 for the Watchtower.
 - Explorers start at the Watchtower, the only building that's known at first. It can be buried too.
 - An explorer sees 6 spots to each side, at each pace and each hour, even while their player is away.

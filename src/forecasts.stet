@@ -2,6 +2,7 @@
 // without it, and is told nothing of the city but what's in the atlas.
 import ./atlas { Atlas }
 import ./buildings { Building }
+import ./clues { Bearing }
 import ./desert { Desert, forecast_hours }
 import ./explorers { Name }
 import ./grid { Spot }
@@ -13,24 +14,44 @@ pub fn describe(now: Desert, atlas: Atlas, owner: Name, spot: Spot) -> Text {
   reused = planted.plant(owner, spot)
   fenced = planted.forecast()
   unfenced = now.forecast()
+  frame = Frame.along(spot, now.wind())
 
   var lines: List<Text> = [
     weather(now),
     "A fence at {spot.label()}, {hours(forecast_hours)} from now:",
   ]
-  lines += pictures(Frame.along(spot, now.wind()), fenced, unfenced, atlas)
+  lines += pictures(frame, fenced, unfenced, atlas)
   if reused is some(fence) {
     lines.push("It would take the place of your fence at {fence.spot.label()}.")
   }
 
-  moved = grid.all_spots().sum(place => max(gain(fenced, unfenced, place), 0))
-  lines.push("It would move {feet(moved)} of sand.")
+  lines += sand_moved(spot, frame, fenced, unfenced)
   lines += Building.all.filter_map(building => effect_on(building, fenced, unfenced, atlas))
   lines.join("\n")
 }
 
 fn gain(fenced: Desert, unfenced: Desert, spot: Spot) -> Int {
   fenced.sand.depth(spot) - unfenced.sand.depth(spot)
+}
+
+// A turn of the wind can carry most of the sand out of the frame.
+fn sand_moved(fence: Spot, frame: Frame, fenced: Desert, unfenced: Desert) -> List<Text> {
+  landings = grid.all_spots().filter(spot => gain(fenced, unfenced, spot) > 0)
+  moved = landings.sum(spot => gain(fenced, unfenced, spot))
+  var lines: List<Text> = ["It would move {feet(moved)} of sand."]
+
+  outside = landings.filter(spot => not frame.has(spot))
+  shares = Bearing.all.filter_map(way => {
+    there = outside.filter(spot => clues.bearing(fence, spot) == way)
+    if there.is_empty() { return none }
+    "{feet(there.sum(spot => gain(fenced, unfenced, spot)))} to the {way.words}"
+  })
+
+  if not shares.is_empty() {
+    lines.push("Sand lands outside the picture: {shares.join(", ")}.")
+  }
+
+  lines
 }
 
 fn pictures(frame: Frame, fenced: Desert, unfenced: Desert, atlas: Atlas) -> List<Text> {

@@ -71,6 +71,11 @@ pub fn Frame.along(spot: Spot, wind: Direction) -> Frame {
   Frame { corner, columns, rows }
 }
 
+pub fn Frame.has(self, spot: Spot) -> Bool {
+  inside = grid.wrapped(spot.x - @corner.x, spot.y - @corner.y)
+  inside.x < @columns and inside.y < @rows
+}
+
 // The first line has the columns' numbers.
 pub fn Frame.draw(self, cell: fn(Spot) -> Text) -> List<Text> {
   var lines: List<Text> = ["   " + @row(0).map(spot => "{spot.x}".pad_start(3)).join("")]
