@@ -151,6 +151,18 @@ test "a discovery is told to everyone, and an escape only to whoever made it" {
   })
 }
 
+test "a newcomer finds the open door in sight of the camp, and hears of it as everyone does" {
+  with_server(() => {
+    _ = join("ann")
+    for line in ["go 57 20", "fence", "go 57 5"] { _ = send("ann", line) }
+    _ = await_news("ann", "has swept its ground bare")
+
+    welcome = send("bo", "join bo")
+    expect welcome.contains("The flue of the Kiln at 57,23 is open.")
+    for heard in [welcome, receive("ann")] { expect heard.count("* bo has found the Kiln!") == 1 }
+  })
+}
+
 test "when two copy a room at once, its inscriptions go into the atlas once" {
   with_server(() => {
     names = ["ann", "bo"]
