@@ -23,18 +23,20 @@ pub fn new_game(seed: u64) -> Game {
 
 pub fn Game.world(self) -> World { @state.world() }
 
-// As in the store, a refusal leaves the State as it was.
 pub fn Game.play(edit self, name: Name, line: Str) -> Text {
   match protocol.parse(line) {
     :query(query) => queries.run(@state, name, query)
-    :action(action) => {
-      var draft = copy @state
-      reply = actions.run(edit draft, name, action)
-      @state = draft
-      reply
-    }
+    :action(action) => @act(name, action)
     :quit => ""
   }
+}
+
+// As in the store, a refusal leaves the State as it was.
+pub fn Game.act(edit self, name: Name, action: protocol.Action) -> Text {
+  var draft = copy @state
+  reply = actions.run(edit draft, name, action)
+  @state = draft
+  reply
 }
 
 pub fn Game.pass_hours(edit self, hours: Int) {

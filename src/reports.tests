@@ -1,6 +1,9 @@
+import sha256
 import ./buildings { Building }
 import ./explorers { Name }
 import ./games { Game, new_game }
+import ./grid
+import ./protocol
 import ./refusal { Refusal }
 
 // The news that someone hears while something happens.
@@ -92,4 +95,54 @@ test "`news` shows the last 20 items, oldest first, each with its time" {
 
   page = game.play("ann", "news")
   expect page.starts_with("Day 1, 10:00: item 10\n") and page.ends_with("\nDay 2, 05:00: item 29")
+}
+
+type Step = join | walk(grid.Direction, protocol.Stride) | act(protocol.Action) | wait
+
+// The Kiln's door and its street lie bare in sight of the camp, where nobody is left to see them.
+fn game_with_an_unseen_door() -> Game {
+  var game = new_game(1)
+  _ = game.play("bo", "go 57 10")
+  for line in ["go 57 20", "fence", "go 0 20"] { _ = game.play("ann", line) }
+  game.pass_hours(12)
+  game
+}
+
+fn expect_nothing_overlooked(game: Game, name: Name) {
+  now = game.world()
+  in_sight = game.state.explorer(name).spot.within(6)
+  for building in Building.all {
+    door = game.city.door(building)
+    if in_sight.has(door) and now.desert.sand.depth(door) <= building.clearance {
+      expect now.atlas.finds.has(building)
+    }
+  }
+
+  for spot in in_sight.filter(each => now.desert.sand.depth(each) == 0) {
+    expect now.atlas.searched.has(spot)
+    expect game.city.streets.all(street => not street.has(spot) or now.atlas.streets.has(street))
+  }
+}
+
+test "whatever happens, all that shows to any explorer is in the atlas" (steps: [(u8, Step); 12]) {
+  var game = game_with_an_unseen_door(), names: List<Name> = ["ann", "bo"]
+  expect not game.world().atlas.finds.has(:kiln)
+
+  for (who, step) in steps {
+    name = names[who % names.size]
+    match step {
+      :join => {
+        newcomer: Name = "z".repeat(names.size)
+        game.state.join(newcomer, sha256.sha256(newcomer))
+        names.push(newcomer)
+      }
+      :walk(direction, paces) => { _ = game.play(name, "{direction.name} {paces}") }
+      :act(action) => {
+        _ = game.act(name, action) catch _ {}
+      }
+      :wait => game.pass_hours(1)
+    }
+
+    for each_name in names { expect_nothing_overlooked(game, each_name) }
+  }
 }
