@@ -32,8 +32,9 @@
   fence.
 - Each kind of building is open under its own depth of sand: 0 to 2 feet, or 5 for the Watchtower.
 - Explorers start at the Watchtower, the only building that's known at first. It can be buried too.
-- An explorer sees 6 spots to each side, at each pace and each hour, even while their player is away.
-  If several see something in the same hour, whoever acted last gets the credit.
+- An explorer sees 6 spots to each side on joining, at each pace and each hour, even from inside a room
+  or while their player is away.
+- If several see something in the same hour, whoever acted last gets the credit.
 - An open entrance in sight is found. One bare paving stone in sight charts its whole street.
 - An inscription places a building from the room that it's in. It may lack its bearing or its
   distance, but a trail of whole ones leads from the Watchtower to every building.

@@ -50,9 +50,9 @@ with `*`.
   that's still open. `leave` and `go` get an explorer out, even with no paces left, unless it's `go` to
   a building that hasn't been found. Whoever leaves or is put out stands above the entrance.
 - **The game keeps its secret.** No reply, refusal or news depends on where the unfound buildings and
-  streets lie, or on what the uncopied walls say. A walk or an hour reveals only the open doors and the
-  streets with a bare stone in an explorer's sight, and `copy` only the walls of that room. How many
-  inscriptions a found building has is public.
+  streets lie, or on what the uncopied walls say. A join, a walk or an hour reveals only the open doors
+  and the streets with a bare stone in an explorer's sight, and `copy` only the walls of that room. How
+  many inscriptions a found building has is public.
 - **The sand that a forecast works out is what eight hours bring,** and no command but `fence` and
   `pull` changes that. That its pictures and sentences report it rightly, for the fence that's then
   planted, is only tested.

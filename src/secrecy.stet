@@ -102,7 +102,7 @@ pub fn hours_keep_the_secret(edit one: State, edit other: State) fails nothing {
   prove identical(other.saved_world(), some(other_next)) by { unfold State.pass_hour }
 }
 
-// **Whether someone may join, and where they start, doesn't depend on the secret.**
+// **No join's refusal or news depends on the secret,** apart from what shows from the camp.
 pub fn joining_keeps_the_secret(
   edit one: State,
   edit other: State,
@@ -110,9 +110,16 @@ pub fn joining_keeps_the_secret(
   key_hash: [u8; 32],
 ) -> Bool fails nothing {
   proved require look_alike(one, other)
+  proved require if one.saved_world() is some(first) and other.saved_world() is some(second) {
+    show_the_same(first, second, first.camp())
+  }
+
   claim result and look_alike(one, other)
 
-  outcome(() => one.join(name, key_hash)) == outcome(() => other.join(name, key_hash))
+  spot = one.world().camp()
+  prove other.world().camp() == spot
+  arrive_in_both(one, other, [Lookout { name, spot }])
+  join(edit one, name, key_hash) == join(edit other, name, key_hash)
 }
 
 type Outcome<T> = replied(T) | refused(Refusal)

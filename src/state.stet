@@ -153,12 +153,11 @@ pub fn lookouts(everyone: Explorers) -> List<Lookout> {
 pub fn State.join(edit self, name: Name, key_hash: [u8; 32]) {
   if @explorers.has(name) { fail Refusal.name_taken }
   if @explorers.size() >= max_explorers { fail Refusal.camp_full }
-  current = @world()
-  @explorers.insert(name, Explorer {
-    key_hash,
-    spot: current.camp(),
-    acted_at: current.desert.hour,
-  })
+  var current = @world()
+  spot = current.camp()
+  @explorers.insert(name, Explorer { key_hash, spot, acted_at: current.desert.hour })
+  reports.survey(edit current, edit @news, [Lookout { name, spot }])
+  @save_world(current)
 }
 
 pub fn State.explorer(self, name: Name) -> Explorer {

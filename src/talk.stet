@@ -32,14 +32,14 @@ const greeting = """
 
 pub fn handle_connection(edit connection: listener.Connection) {
   reply(edit connection, greeting)
-  name = admit(edit connection) else return
+  (name, bookmark) = admit(edit connection) else return
   connection.idle_timeout = signed_in_idle_timeout
   reply(edit connection, "{queries.look(database.state(), name)}\nType help to learn how to play.")
-  play(edit connection, name)
+  play(edit connection, name, bookmark)
 }
 
-fn play(edit connection: listener.Connection, name: Name) {
-  var bookmark = database.state().news.end_for(name)
+fn play(edit connection: listener.Connection, name: Name, start: Bookmark) {
+  var bookmark = start
   loop {
     line = read_line_and_send_news(edit connection, name, edit bookmark)
     answer = respond(name, line.utf8_lossy()) catch e {
@@ -90,8 +90,8 @@ fn respond(name: Name, line: Str) -> Text? {
   }
 }
 
-// Returns who the player is, or none if the connection should end.
-fn admit(edit connection: listener.Connection) -> Name? {
+// Returns who the player is and where their news starts, or none if the connection should end.
+fn admit(edit connection: listener.Connection) -> (Name, Bookmark)? {
   loop {
     connection.mark_idle()
     line = connection.read_line(max_line_size).utf8_lossy().lower_ascii()
@@ -100,14 +100,15 @@ fn admit(edit connection: listener.Connection) -> Name? {
         [] => {}
         ["join", word] => {
           name = Name.of(word) else fail Refusal.bad_name
+          bookmark = database.state().news.end_for(name)  // Joining can itself make news.
           key = sign_in.join(name, connection.source())
           connection.send("Welcome, {name}. To come back, keep this line: resume {key}\n")
-          return name
+          return (name, bookmark)
         }
         ["resume", key] => {
           name = sign_in.resume(key, connection.socket)
           connection.send("Welcome back, {name}.\n")
-          return name
+          return (name, database.state().news.end_for(name))
         }
         ["join", ..] => fail Refusal.bad_name
         ["resume", ..] => fail Refusal.wrong_key

@@ -174,3 +174,59 @@ fn next_hour_in_both(
   prove identical(other_news, second_news)
   (next, other_next)
 }
+
+// What a newcomer's first look around would do, short of saving it.
+fn arrive(game: State, lookouts: [Lookout]) -> (World, News) {
+  var seen = game.world(), news = copy game.news
+  reports.survey(edit seen, edit news, lookouts)
+  (seen, news)
+}
+
+fn arrive_in_both(one: State, other: State, lookouts: [Lookout]) {
+  proved require look_alike(one, other)
+  proved require if one.saved_world() is some(first) and other.saved_world() is some(second) {
+    every lookout in lookouts { show_the_same(first, second, lookout.spot) }
+  }
+
+  spec mine = arrive(one, lookouts)
+  spec theirs = arrive(other, lookouts)
+  claim world.look_alike(mine.0, theirs.0) and identical(mine.1, theirs.1)
+  claim (one.world() == mine.0) == (other.world() == theirs.0)
+
+  var seen = one.world(), news = copy one.news
+  var other_seen = other.world(), other_news = copy other.news
+  survey_in_both(edit seen, edit other_seen, edit news, edit other_news, lookouts)
+  arrival = arrive(one, lookouts)
+  prove identical(arrival.0, seen)
+  prove identical(arrival.1, news)
+  other_arrival = arrive(other, lookouts)
+  prove identical(other_arrival.0, other_seen)
+  prove identical(other_arrival.1, other_news)
+}
+
+// Runs the real join. Its claims tie that to `arrive`, one game at a time.
+fn join(edit game: State, name: Name, key_hash: [u8; 32]) -> Refusal? fails nothing {
+  spec was = (old game).world()
+  spec arrival = arrive(old game, [Lookout { name, spot: was.camp() }])
+  spec newcomer = Explorer { key_hash, spot: was.camp(), acted_at: was.desert.hour }
+  claim if result is not none { identical(game, old game) }
+  claim if result is none { identical(game.news, arrival.1) }
+  claim if result is none {
+    game.saved_world() is some(now)
+      and identical(now, if was == arrival.0 { was } else { arrival.0 })
+  }
+
+  claim if result is none {
+    identical(game.explorers, with_newcomer(old game.explorers, name, newcomer))
+  }
+
+  _ = arrive(game, [Lookout { name, spot: game.world().camp() }])
+  game.join(name, key_hash) catch refusal { return refusal }
+  none
+}
+
+fn with_newcomer(everyone: Explorers, name: Name, newcomer: Explorer) -> Explorers {
+  var changed = copy everyone
+  changed.insert(name, newcomer)
+  changed
+}
