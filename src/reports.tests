@@ -77,6 +77,14 @@ test "of two who see a door open in the same hour, whoever acted last gets the c
   expect heard.has("{last} has found the Dyeworks! Its courtyard is at 44,21.")
 }
 
+test "whoever acted last gets the credit, even if a bystander acted in the same hour" {
+  var game = new_game(1)
+  _ = game.play("bo", "go 46 20")
+  for line in ["go 45 20", "fence"] { _ = game.play("ann", line) }
+  game.pass_hours(8)
+  expect game.play("bo", "atlas dyeworks").contains("found by ann")
+}
+
 test "a door that opened with nobody in sight is found by whoever walks past" {
   var game = new_game(1)
   _ = game.play("bo", "go 20 10")
