@@ -85,6 +85,31 @@ test "whoever acted last gets the credit, even if a bystander acted in the same 
   expect game.play("bo", "atlas dyeworks").contains("found by ann")
 }
 
+test "the credit follows the order of joins and actions, whatever the names and hours" (
+  turns: [(u8, Bool); 4],
+) {
+  var game = new_game(1)
+  for line in ["go 57 20", "fence"] { _ = game.play("ann", line) }
+
+  // Everyone is in sight of the Kiln when the fence uncovers it.
+  names: List<Name> = ["al", "ann", "bo", "zed"]
+  var last: Name = "ann"
+  for (who, waits) in turns {
+    if game.world().atlas.finds.has(:kiln) { break }
+    last = names[who % names.size]
+    if game.state.explorers.has(last) {
+      _ = game.play(last, "leave")
+    } else {
+      game.state.join(last, sha256.sha256(last))
+    }
+
+    if waits { game.pass_hours(1) }
+  }
+
+  game.pass_hours(12)
+  expect game.world().atlas.finds.get(:kiln)?.finder == last
+}
+
 test "a door that opened with nobody in sight is found by whoever walks past" {
   var game = new_game(1)
   _ = game.play("bo", "go 20 10")
