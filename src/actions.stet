@@ -9,7 +9,7 @@ import ./protocol { Action, Goal }
 import ./queries
 import ./refusal { Refusal }
 import ./reports
-import ./state { State }
+import ./state { save_turn, State }
 import ./world { Lookout, World }
 
 // Returns the reply.
@@ -38,7 +38,7 @@ pub fn run(edit state: State, name: Name, action: Action) -> Text {
   var world = state.world(), explorer = state.explorer(name)
   explorer.act_at(world.desert.hour)
   reply = perform(edit world, edit state.news, name, edit explorer, action)
-  state.explorers.put(name, explorer)
+  save_turn(edit state.explorers, name, explorer)
   state.save_world(world)
   with_look(state, name, action, reply)
 }

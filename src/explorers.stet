@@ -8,7 +8,14 @@ pub const paces_per_hour = 8
 pub type Name = Text where 2 <= it.size <= 16 and it.bytes.all(byte => byte is 'a'..='z')
 
 // `paces` is how many were left in the hour `acted_at`, when the explorer last did something.
-pub data Explorer { key_hash: [u8; 32], spot: Spot, acted_at: Size, paces: Size = max_paces }
+// `turn` is that deed's place among everyone's joins and actions.
+pub data Explorer {
+  key_hash: [u8; 32],
+  spot: Spot,
+  acted_at: Size,
+  paces: Size = max_paces,
+  turn: Size = 0,
+}
 
 pub fn Explorer.paces_at(self, hour: Size) -> Size {
   min(@paces + (hour - @acted_at) * paces_per_hour, max_paces)

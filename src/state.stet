@@ -17,12 +17,12 @@ const active_hours = 72
 // The World is a table's only row, so that a change which leaves it alone doesn't write it.
 const world_key = 0
 
-pub data ExplorerIndexes { key_hash: store.Index<[u8; 32]>, acted_at: store.Index<Int> }
+pub data ExplorerIndexes { key_hash: store.Index<[u8; 32]>, acted_at: store.Index<(Int, Int)> }
 
 pub ExplorerIndexes is store.Indexes<Name, Explorer> {
   fn add_keys(edit self, _name: Name, explorer: Explorer) {
     @key_hash.add_unique(explorer.key_hash)
-    @acted_at.add(explorer.acted_at)
+    @acted_at.add((explorer.acted_at, explorer.turn))
   }
 }
 
@@ -155,9 +155,16 @@ pub fn State.join(edit self, name: Name, key_hash: [u8; 32]) {
   if @explorers.size() >= max_explorers { fail Refusal.camp_full }
   var current = @world()
   spot = current.camp()
-  @explorers.insert(name, Explorer { key_hash, spot, acted_at: current.desert.hour })
+  save_turn(edit @explorers, name, Explorer { key_hash, spot, acted_at: current.desert.hour })
   reports.survey(edit current, edit @news, [Lookout { name, spot }])
   @save_world(current)
+}
+
+// Saves an explorer who has just joined or acted, as the latest to do so.
+pub fn save_turn(edit everyone: Explorers, name: Name, explorer: Explorer) {
+  var latest_first = everyone.all_by(it => it.acted_at).reversed()
+  turn = if latest_first.next() is some(row) { row.value().turn + 1 } else { 0 }
+  everyone.put(name, Explorer { ..explorer, turn })
 }
 
 pub fn State.explorer(self, name: Name) -> Explorer {
@@ -168,7 +175,7 @@ pub fn State.explorer(self, name: Name) -> Explorer {
 
 // The most recently active come first.
 pub fn State.active_explorers(self, hour: Size) -> List<(Name, Spot)> {
-  recent = @explorers.all_by(it => it.acted_at).from(hour - active_hours).reversed().to_list()
+  recent = @explorers.all_by(it => it.acted_at).from((hour - active_hours, 0)).reversed().to_list()
   recent.map(((name, explorer)) => (name, explorer.spot))
 }
 

@@ -83,7 +83,7 @@ fn act(edit game: State, name: Name, action: Action) -> Outcome<Text> fails noth
 
 fn with_explorer(everyone: Explorers, name: Name, explorer: Explorer) -> Explorers {
   var changed = copy everyone
-  changed.put(name, explorer)
+  state.save_turn(edit changed, name, explorer)
   changed
 }
 
@@ -217,16 +217,10 @@ fn join(edit game: State, name: Name, key_hash: [u8; 32]) -> Refusal? fails noth
   }
 
   claim if result is none {
-    identical(game.explorers, with_newcomer(old game.explorers, name, newcomer))
+    identical(game.explorers, with_explorer(old game.explorers, name, newcomer))
   }
 
   _ = arrive(game, [Lookout { name, spot: game.world().camp() }])
   game.join(name, key_hash) catch refusal { return refusal }
   none
-}
-
-fn with_newcomer(everyone: Explorers, name: Name, newcomer: Explorer) -> Explorers {
-  var changed = copy everyone
-  changed.insert(name, newcomer)
-  changed
 }
