@@ -22,7 +22,7 @@
   west or north.
 - "East" means more than twice as far east as north or south, and so on. The rest are diagonals.
   A spot has no bearing from itself.
-- The wind only turns at midnight, and blows east on six days in ten.
+- The wind only turns at midnight, and blows east on five days in ten.
 - Time passes while nobody is connected, but not while the server is stopped or can't save.
 - A fence is three spots wide, and stands across the wind that it was planted in. It works backward in
   the opposite wind, and does nothing in one that blows along it.

@@ -22,6 +22,13 @@ test "after two months there's as much sand as ever, and the dunes still stand a
     > grid.area / 3
 }
 
+test "in ten days, the wind blows east on about five, north and south on two each, and west on one" {
+  desert = new_desert(1)
+  winds = List.filled_by(10_000, day => desert.wind_on(day))
+  shares = Direction.all.map(way => "{way.name} {(winds.count(wind => wind == way) + 500) / 1000}")
+  expect shares.join(", ") == "north 2, east 5, south 2, west 1"
+}
+
 test "sand that blows off one edge comes in at the other" {
   var resting = List<Size>.filled(grid.area, 3)
   var sand = Sand(resting)
