@@ -35,6 +35,15 @@ pub fn run(edit state: State, name: Name, action: Action) -> Text {
   // Only planting or pulling a fence can spoil a forecast.
   claim if action is not :fence | :pull(_) { state.world().desert == before.desert }
 
+  // No action takes down somebody else's fence, or turns out anyone who didn't ask to go.
+  claim every fence in before.desert.fences {
+    fence.owner == name or state.world().desert.fences.has(fence)
+  }
+
+  claim every other, _ in before.underground {
+    (other == name and action is :go(_) | :leave) or state.world().underground.has(other)
+  }
+
   var world = state.world(), explorer = state.explorer(name)
   explorer.act_at(world.desert.hour)
   reply = perform(edit world, edit state.news, name, edit explorer, action)
@@ -56,6 +65,13 @@ pub fn perform(
 ) -> Text {
   claim world.real_city() == old world.real_city()
   claim if action is not :fence | :pull(_) { world.desert == old world.desert }
+  claim every fence in old world.desert.fences {
+    fence.owner == name or world.desert.fences.has(fence)
+  }
+
+  claim every other, _ in old world.underground {
+    (other == name and action is :go(_) | :leave) or world.underground.has(other)
+  }
 
   match action {
     :go(goal) => walk(edit world, edit news, name, edit explorer, goal)

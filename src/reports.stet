@@ -36,6 +36,10 @@ pub fn next_hour(now: World, edit news: News, lookouts: [Lookout]) -> World {
   claim result.desert.hour == now.desert.hour + 1 and result.real_city() == now.real_city()
   claim result.desert == now.desert.an_hour_on()
   claim every name, room in result.underground { now.underground.get(name) == room }
+  claim every name, room in now.underground {
+    result.underground.has(name)
+      or result.desert.sand.depth(result.real_city().door(room)) > room.clearance
+  }
 
   var next = now.an_hour_on()
   report_hour(edit news, now.view(), next.view())

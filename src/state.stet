@@ -111,6 +111,12 @@ pub fn State.pass_hour(edit self) {
     }
   }
 
+  // Nobody is turned out of a building that's still open.
+  claim every name, room in (old self).world().underground {
+    @world().underground.has(name)
+      or @world().desert.sand.depth(@world().real_city().door(room)) > room.clearance
+  }
+
   claim if (old self).is_valid() { @is_valid() }
   claim @world().desert == (old self).world().desert.an_hour_on()
 
@@ -151,6 +157,10 @@ pub fn lookouts(everyone: Explorers) -> List<Lookout> {
 // ## Explorers
 
 pub fn State.join(edit self, name: Name, key_hash: [u8; 32]) {
+  // A newcomer spoils no forecast, and turns nobody out.
+  claim @world().desert == (old self).world().desert
+  claim @world().underground == (old self).world().underground
+
   if @explorers.has(name) { fail Refusal.name_taken }
   if @explorers.size() >= max_explorers { fail Refusal.camp_full }
   var current = @world()

@@ -56,6 +56,11 @@ pub proof fn real_site_stays_possible(world: World, building: Building) {
 }
 
 pub fn World.new(seed: u64) -> World {
+  // A new game's atlas has the Watchtower, and nothing else.
+  claim every building, _ in result.atlas.finds { building is :watchtower }
+  claim result.atlas.clues.is_empty() and result.atlas.streets.is_empty()
+  claim result.atlas.searched.is_empty()
+
   var rng = random.new(seed)
   buried = City(edit rng)
   var known = Atlas()
@@ -187,6 +192,13 @@ pub fn World.survey(edit self, lookouts: [Lookout]) -> List<Discovery> {
     @atlas.streets.has(street)
       == ((old @atlas).streets.has(street)
         or any lookout in lookouts { truth.shows_street(@desert.sand, street, lookout.spot) })
+  }
+
+  // Ground counts as searched just when one of them sees it bare.
+  claim every spot: Spot {
+    @atlas.searched.has(spot)
+      == ((old @atlas).searched.has(spot)
+        or any lookout in lookouts { truth.shows_ground(@desert.sand, spot, lookout.spot) })
   }
 
   sightings = @sightings(lookouts)
