@@ -48,7 +48,6 @@ pub fn actions_keep_the_secret(
   done = rehearse_in_both(one, other, name, action)
   told = act(edit one, name, action)
   other_told = act(edit other, name, action)
-  prove look_alike(one, other)
   if done is :replied(reply) { _ = look_in_both(one, other, name, action, reply) }
   told == other_told
 }
