@@ -4,8 +4,16 @@
 - The spec doesn't say what follows the last discovery. Since no discovery may be erased, the city
   stays as it is, and the dunes go on. A new city takes a new data folder.
 - It doesn't say who may play. Anyone who can reach the port can join, and nothing is encrypted.
+  Explorers are never removed, so 50 addresses can fill the game for good in a minute, or one in 50
+  days. And if a crash or a dropped line loses the reply to `join`, nobody has that name's key. Should
+  unused explorers expire?
 - It doesn't say whether the number of inscriptions in a room is secret. The atlas shows it once the
   building is found. That's a faint hint, since a room with more neighbors has more of them.
+  Their order is another: those about buildings nearer to the Watchtower come first.
+- Should a forecast credit a fence only with what it adds? "The Mint would show at 15 of its 24
+  possible sites" counts those that other fences clear too, even if this one would be far away.
+- Should `go w` mean west? A letter is a building, so it walks to the Watchtower, though `go w 3` and
+  `go west` walk west. The same goes for n, s and e.
 
 ## Rules that must always hold
 1. Sand is only moved. The desert's total never changes.
@@ -43,12 +51,13 @@
 - An explorer can save up 40 paces. Leaving a room costs none, and walking leaves it first, even
   with none left. A walk that's refused doesn't.
 - When an entrance closes, those inside are put on the surface above it, whether connected or not.
-- An explorer who hasn't acted for 72 hours of the game is left off other people's maps.
+- An explorer who hasn't acted for 72 hours of the game is left off other people's maps. Looking
+  and reading aren't acting.
 - Everyone hears when a found room is buried or opens again, but only while it has something to copy.
-  They hear once that every building has been found, after the other finds of that walk or hour.
+  They hear once that every building has been found, after the other finds of that join, walk or hour.
 - The latest 100 items of public news are kept, and 20 for each explorer. `news` shows the last 20.
-- Before signing in, a line that isn't `join`, `resume` or `help` ends the connection. So do five
-  minutes of silence, or an hour once signed in, and any line of over 256 bytes.
+- Before signing in, a line that isn't `join`, `resume`, `help` or blank ends the connection. So do
+  five minutes of silence, or an hour once signed in, and any line of over 256 bytes.
 - There's room for 10,000 explorers. An address may try to join 200 times a day, and an explorer may
   make 20 requests a second, in bursts of 200. `quit` and lines that aren't commands don't count, and a
   restart resets both counts. A lost key can't be recovered.

@@ -12,6 +12,9 @@ it opens, and piece the street plan together in a shared atlas before the sand r
 The game is saved in `data/`, or in the folder that `--data` names. `--seed` chooses the city of a
 new game, which is otherwise random. An hour of the game takes 5 seconds, or as in `--hour 2s`.
 
+Seed 1 is for the walkthrough below. Leave `--seed` out of a real game, since a player can try small
+seeds until the dunes match, and then knows the city.
+
 ## Playing
 
 Connect with `nc 127.0.0.1 4000`, or with telnet. In the first minute of seed 1, try these lines:
@@ -61,10 +64,10 @@ with `*`.
 The proofs about commands start once a line has been read as one, and end with the reply's text. So a
 `leave` can still be refused for coming too fast, or fail to be saved. Reading lines, signing in with a
 key, and sending replies and news are only tested, which includes that they keep the secret. So is that
-no command panics. The proofs trust Stet's store. Nothing checks what a reply's timing gives away, and
-whoever knows or works out the seed knows the city.
+no command panics. The proofs trust Stet's store. Nothing checks what a reply's timing gives away, or
+the dunes and winds, which come from the same seed as the city.
 
-The rest is only tested. That includes that fences bare the ground and the sand returns, that
-following the atlas finds the whole city, what the news says and when, the limits and timeouts, that
-players can act at the same time, and that what was confirmed survives a crash, a power failure or a
-bad disk.
+The rest is only tested. That includes that fences bare the ground and the sand returns, that no
+explorer overlooks what's in sight, who gets the credit, that following the atlas finds the whole city,
+what the news says and when, the limits and timeouts, that players can act at the same time, and that
+what was confirmed survives a crash, a power failure or a bad disk.
