@@ -219,3 +219,61 @@ test "every foot that a fence sends anywhere is in the forecast's picture, or ha
 
   expect read_overflow(forecast) == outside
 }
+
+// The first hour of seed 1, once ann has copied the Watchtower's walls and planted these fences.
+fn opening_with_fences(spots: [Str]) -> Game {
+  var game = new_game(1)
+  for line in ["enter", "copy"] { _ = game.play("ann", line) }
+  for spot in spots {
+    expect game.play("ann", "go {spot}").starts_with("You walk")
+    _ = game.play("ann", "fence")
+  }
+
+  game
+}
+
+fn lines_about_sites(reply: Str) -> List<Text> {
+  reply.lines().filter(line => line.contains("site")).map(line => "{line}")
+}
+
+test "a forecast counts the sites that its fence would uncover" {
+  var game = opening_with_fences([])
+  expect lines_about_sites(game.play("ann", "forecast 45 20"))
+    == ["Of the 24 possible sites for the Dyeworks, it would uncover 15 and bury 0."]
+}
+
+test "a forecast takes no credit for the sites that another fence uncovers" {
+  var game = opening_with_fences(["45,20"])
+  (line, moved) = each(("forecast 10 5", 70), ("forecast", 0))
+  forecast = game.play("ann", line)
+  expect lines_about_sites(forecast) == []
+  expect forecast.contains("It would move {moved} feet of sand.")
+}
+
+test "a forecast counts what its fence adds to another, whoever owns that one" {
+  var game = opening_with_fences(["45,20"])
+  game.state.join("cy", [0; 32])
+  ending = """
+    Of the 24 possible sites for the Dyeworks, it would uncover 3 and bury 0.
+    Of the 191 possible sites for the School, it would uncover 1 and bury 0.
+    """
+  for name in ["ann", "cy"] { expect game.play(name, "forecast 46 20").ends_with(ending) }
+}
+
+test "a forecast counts the sites that are lost with the fence whose place it would take" {
+  var game = opening_with_fences(["45,20", "35,20", "30,20"])
+  forecast = game.play("ann", "forecast 10 5")
+  expect forecast.contains("It would take the place of your fence at 45,20.")
+  expect forecast.ends_with(
+    "Of the 24 possible sites for the Dyeworks, it would uncover 0 and bury 15."
+  )
+}
+
+test "a forecast doesn't set the buried sites off against the uncovered ones" {
+  var game = opening_with_fences(["46,20", "35,20", "30,20"])
+  ending = """
+    Of the 24 possible sites for the Dyeworks, it would uncover 8 and bury 8.
+    Of the 191 possible sites for the School, it would uncover 0 and bury 1.
+    """
+  expect game.play("ann", "forecast 44 20").ends_with(ending)
+}
