@@ -35,6 +35,11 @@ pub fn run(edit state: State, name: Name, action: Action) -> Text {
   // Only planting or pulling a fence can spoil a forecast.
   claim if action is not :fence | :pull(_) { state.world().desert == before.desert }
 
+  // The fence that's planted is the one that was forecast.
+  claim if succeeds and action is :fence {
+    state.world().desert == before.desert.with_fence(name, (old state).explorer(name).spot)
+  }
+
   // No action takes down somebody else's fence, or turns out anyone who didn't ask to go.
   claim every fence in before.desert.fences {
     fence.owner == name or state.world().desert.fences.has(fence)

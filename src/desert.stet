@@ -67,6 +67,13 @@ pub fn Desert.plant(edit self, owner: Name, spot: Spot) -> Fence? {
   reused
 }
 
+// For claims, which can't call a method that edits.
+pub fn Desert.with_fence(self, owner: Name, spot: Spot) -> Desert {
+  var planted = copy self
+  _ = planted.plant(owner, spot)
+  planted
+}
+
 pub fn Desert.pull(edit self, owner: Name, spot: Spot) {
   // Nobody can pull up someone else's fence.
   claim every fence in old @fences { fence.owner == owner or @fences.has(fence) }

@@ -10,6 +10,10 @@ import ./maps { Frame }
 import ./phrases { door_status, feet, hours, weather }
 
 pub fn describe(now: Desert, atlas: Atlas, owner: Name, spot: Spot) -> Text {
+  claim if succeeds {
+    ends_with_effects(result, now.with_fence(owner, spot), now, atlas)
+  }
+
   var planted = copy now
   reused = planted.plant(owner, spot)
   fenced = planted.forecast()
@@ -28,6 +32,19 @@ pub fn describe(now: Desert, atlas: Atlas, owner: Name, spot: Spot) -> Text {
   lines += sand_moved(spot, frame, fenced, unfenced)
   lines += Building.all.filter_map(building => effect_on(building, fenced, unfenced, atlas))
   lines.join("\n")
+}
+
+// The reply ends with how each building differs between the two deserts, eight hours on.
+pub spec fn ends_with_effects(
+  reply: Str,
+  planted: Desert,
+  untouched: Desert,
+  atlas: Atlas,
+) -> Bool {
+  effects = Building.all.filter_map(
+    building => effect_on(building, planted.forecast(), untouched.forecast(), atlas)
+  )
+  reply.ends_with(effects.join("\n"))
 }
 
 fn gain(fenced: Desert, unfenced: Desert, spot: Spot) -> Int {
@@ -68,6 +85,25 @@ fn pictures(frame: Frame, fenced: Desert, unfenced: Desert, atlas: Atlas) -> Lis
 }
 
 fn effect_on(building: Building, fenced: Desert, unfenced: Desert, atlas: Atlas) -> Text? {
+  // **A fence gets the credit and the blame for just the sites that it opens and closes.**
+  spec limit = building.clearance
+  spec opened = atlas.sites(building)
+    .count(site => fenced.sand.depth(site) <= limit < unfenced.sand.depth(site))
+  spec closed = atlas.sites(building)
+    .count(site => unfenced.sand.depth(site) <= limit < fenced.sand.depth(site))
+  spec is_placed = atlas.clues.any(clue => clue.subject == building)
+  claim if not atlas.finds.has(building) {
+    (result is not none) == (is_placed and opened + closed > 0)
+  }
+
+  claim if not atlas.finds.has(building) and result is some(line) {
+    line.ends_with("the {building.title()}, it would uncover {opened} and bury {closed}.")
+  }
+
+  // A fence that moves no sand where a building could be never seems to matter to it.
+  claim result is none
+    or any site in atlas.sites(building) { fenced.sand.depth(site) != unfenced.sand.depth(site) }
+
   if atlas.finds.get(building) is some(find) {
     with_it = door_status(fenced, building, find.door)
     without = door_status(unfenced, building, find.door)

@@ -87,11 +87,16 @@ fn hindsight(game: Game) -> List<Text> {
       sentences.push("The {building.title()} would be {with_it}, instead of {without}.")
     } else if known.clues.any(clue => clue.subject == building) {
       sites = known.sites(building)
-      shown = sites.count(site => sand.depth(site) <= building.clearance)
-      if shown == 0 { continue }
+      with_it = Set.of(sites.filter(site => sand.depth(site) <= building.clearance))
+      without = Set.of(sites.filter(site => other_sand.depth(site) <= building.clearance))
+      if with_it == without { continue }
+      uncovered = with_it.difference(without).size
+      buried = without.difference(with_it).size
       possible =
         "{sites.size.with_commas()} possible {if sites.size == 1 { "site" } else { "sites" }}"
-      sentences.push("The {building.title()} would show at {shown} of its {possible}.")
+      sentences.push(
+        "Of the {possible} for the {building.title()}, it would uncover {uncovered} and bury {buried}."
+      )
     }
   }
 
@@ -114,6 +119,10 @@ fn telling_spots(game: Game) -> List<Spot> {
   spots
 }
 
+fn walk_ann_to(edit game: Game, spot: Spot) {
+  while not game.play("ann", "go {spot.label()}").starts_with("You walk") { game.pass_hours(1) }
+}
+
 test "every sentence of a forecast comes true, and none is left out" {
   var told = List<Text>()
   for seed in 1..=2 {
@@ -122,10 +131,7 @@ test "every sentence of a forecast comes true, and none is left out" {
       for _ in 0..2 { game.follow_the_atlas("ann") }
       for spot in telling_spots(game) {
         var trial = copy game
-        while not trial.play("ann", "go {spot.label()}").starts_with("You walk") {
-          trial.pass_hours(1)
-        }
-
+        walk_ann_to(edit trial, spot)
         forecast = trial.play("ann", "forecast")
         sentences = forecast.lines().filter(line => line.contains("would")).map(line => "{line}")
         expect sentences == hindsight(trial)
@@ -135,7 +141,7 @@ test "every sentence of a forecast comes true, and none is left out" {
   }
 
   for kind in [
-    "take the place", "would move", "would be open", "instead of open", "would show at",
+    "take the place", "would move", "would be open", "instead of open", "would uncover",
   ] {
     expect told.any(sentence => sentence.contains(kind))
   }
@@ -276,4 +282,52 @@ test "a forecast doesn't set the buried sites off against the uncovered ones" {
     Of the 191 possible sites for the School, it would uncover 0 and bury 1.
     """
   expect game.play("ann", "forecast 44 20").ends_with(ending)
+}
+
+test "a forecast speaks of a building's last possible site in the singular" {
+  start = opening_with_fences([]).world()
+  var known = copy start.atlas
+  bare = known.sites(:dyeworks).filter(site => site.label() != "44,21")
+  _ = known.record([atlas.Sighting { surveyor: "ann", doors: [], streets: [], bare }])
+  expect lines_about_sites(describe(start.desert, known, "ann", Spot { x: 45, y: 20 }))
+    == ["Of the 1 possible site for the Dyeworks, it would uncover 1 and bury 0."]
+}
+
+// Fences that are this near to one spot get in each other's way.
+type Nudge = Int where -4 <= it <= 4
+data Planting { is_anns: Bool, east: Nudge, south: Nudge, hours_after: u8 }
+type Plantings = List<Planting> where it.size <= 8
+
+test "among anyone's fences, a forecast counts the sites that its own goes on to uncover and bury" (
+  seed: u64,
+  earlier: Plantings,
+  east: Nudge,
+  south: Nudge,
+) {
+  var game = new_game(seed)
+  game.wait_at_camp("ann", "Watchtower at {game.world().camp().label()} is open")
+  for line in ["enter", "copy"] { _ = game.play("ann", line) }
+  lead = game.world().atlas.clues.last()?.subject else panic("the Watchtower's walls are blank")
+  door = game.city.door(lead)
+
+  for planting in earlier {
+    var changed = game.world()
+    spot = grid.wrapped(door.x + planting.east, door.y + planting.south)
+    _ = changed.plant(if planting.is_anns { "ann" } else { "bo" }, spot) catch :spot_fenced {
+      continue
+    }
+
+    game.state.save_world(changed)
+    game.pass_hours(planting.hours_after % 12)
+  }
+
+  proposed = grid.wrapped(door.x + east, door.y + south)
+  if game.world().desert.fences.any(fence => fence.spot == proposed and fence.owner == "bo") {
+    expect game.play("ann", "forecast {proposed.label()}") fails :spot_fenced
+    return
+  }
+
+  walk_ann_to(edit game, proposed)
+  expect lines_about_sites(game.play("ann", "forecast"))
+    == lines_about_sites(hindsight(game).join("\n"))
 }

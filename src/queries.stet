@@ -38,6 +38,13 @@ const help = """
   """
 
 pub fn run(state: State, name: Name, query: Query) -> Text {
+  // **A forecast compares this explorer's planting the fence now with their not planting it.**
+  spec now = state.world().desert
+  claim if succeeds and query is :forecast(spot) {
+    planted = now.with_fence(name, spot else state.explorer(name).spot)
+    forecasts.ends_with_effects(result, planted, now, state.world().atlas)
+  }
+
   world = state.world()
   here = state.explorer(name).spot
   match query {
