@@ -10,8 +10,6 @@
 - It doesn't say whether the number of inscriptions in a room is secret. The atlas shows it once the
   building is found. That's a faint hint, since a room with more neighbors has more of them.
   Their order is another: those about buildings nearer to the Watchtower come first.
-- Should a forecast credit a fence only with what it adds? "The Mint would show at 15 of its 24
-  possible sites" counts those that other fences clear too, even if this one would be far away.
 - Should `go w` mean west? A letter is a building, so it walks to the Watchtower, though `go w 3` and
   `go west` walk west. The same goes for n, s and e.
 
@@ -21,9 +19,11 @@
 3. The atlas never rules out the place where a building really is.
 4. A discovery is never erased, by the sand or by a restart.
 5. Nobody is trapped underground, and whoever comes out stands above the entrance.
-6. A forecast comes true, unless somebody plants or pulls a fence in the meantime.
-7. No reply, refusal or news gives away where an unfound building or street lies, or what an
-   uncopied wall says.
+6. A forecast comes true, unless somebody plants or pulls a fence in the meantime. The sites that it
+   counts as uncovered and buried are just the difference that planting its fence now makes eight
+   hours later.
+7. No forecast or other reply, refusal or news gives away where an unfound building or street lies,
+   or what an uncopied wall says.
 
 ## Other rules
 - The desert is 64 by 32 spots. Distances and bearings go the shortest way round, and on a tie that's
@@ -38,6 +38,9 @@
 - Where one fence's drift meets the ground that another scours, the scouring wins.
 - A forecast draws a strip along today's wind. It gives the rest of the sand by its bearing from the
   fence.
+- For each unfound building that a copied inscription places, a forecast counts the possible sites
+  where it would be open only with the fence (uncovered), and only without it (buried). "With it"
+  includes losing any fence whose place it would take. It gives both numbers, or no line if both are 0.
 - Each kind of building is open under its own depth of sand: 0 to 2 feet, or 5 for the Watchtower.
 - Explorers start at the Watchtower, the only building that's known at first. It can be buried too.
 - An explorer sees 6 spots to each side on joining, at each pace and each hour, even from inside a room

@@ -57,8 +57,11 @@ with `*`.
   and the streets with a bare stone in an explorer's sight, and `copy` only the walls of that room. How
   many inscriptions a found building has is public.
 - **The sand that a forecast works out is what eight hours bring,** and no command but `fence` and
-  `pull` changes that. That its pictures and sentences report it rightly, for the fence that's then
-  planted, is only tested.
+  `pull` changes that.
+- **The sites that a forecast says a fence would uncover and bury are just the difference that planting
+  it now makes,** eight hours later, if no other fence is planted or pulled. A forecast ends with both
+  counts for each unfound building that a copied inscription places, unless both are 0. Its pictures,
+  its other sentences and the number of possible sites that it gives are only tested.
 - Planting or pulling a fence never takes down somebody else's.
 
 The proofs about commands start once a line has been read as one, and end with the reply's text. So a

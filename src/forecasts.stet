@@ -113,7 +113,14 @@ fn effect_on(building: Building, fenced: Desert, unfenced: Desert, atlas: Atlas)
 
   if atlas.clues_about(building).is_empty() { return none }
   sites = atlas.sites(building)
-  opened = sites.count(site => building.is_open_under(fenced.sand.depth(site)))
-  if opened == 0 { return none }
-  "The {building.title()} would show at {opened} of its {sites.size.with_noun("possible site", "possible sites")}."
+  uncovered = sites.count(site => is_open_only_in(building, site, fenced, unfenced))
+  buried = sites.count(site => is_open_only_in(building, site, unfenced, fenced))
+  if uncovered == 0 and buried == 0 { return none }
+  possible = sites.size.with_noun("possible site", "possible sites")
+  "Of the {possible} for the {building.title()}, it would uncover {uncovered} and bury {buried}."
+}
+
+fn is_open_only_in(building: Building, site: Spot, one: Desert, other: Desert) -> Bool {
+  building.is_open_under(one.sand.depth(site))
+    and not building.is_open_under(other.sand.depth(site))
 }
