@@ -19,6 +19,23 @@ test "nobody can walk to a building that hasn't been found" {
   expect game.play("ann", "go watchtower").ends_with("Nearby: bo at {game.world().camp().label()}.")
 }
 
+test "`go` and a direction's letter walks one pace that way" {
+  var game = new_game(1)
+  for line in ["enter", "copy"] { _ = game.play("ann", line) }
+  expect game.play("ann", "go w").contains("You are at 50,23,")
+  expect game.play("ann", "go n").contains("You are at 50,22,")
+  expect game.play("ann", "GO E").contains("You are at 51,22,")
+  expect game.play("ann", "go s").contains("You are at 51,23, with 36 paces")
+}
+
+test "any other start of a name means the building, and so does `atlas w`" {
+  var game = new_game(1)
+  for line in ["enter", "copy", "w 3"] { _ = game.play("ann", line) }
+  expect game.play("ann", "go wa").starts_with("You walk to 51,23.")
+  for line in ["go d", "go ne"] { expect game.play("ann", line) fails :not_found_yet }
+  expect game.play("ann", "atlas w").starts_with("Watchtower: at 51,23")
+}
+
 test "a fence can be pulled from afar, but only by its owner" {
   var game = new_game(1)
   camp = game.world().camp().label()
