@@ -88,3 +88,25 @@ expect parse("dig here") fails :unknown_command
 test "any line is a request or a refusal" (line: Text) {
   _ = parse(line) catch _ { return }
 }
+
+test "a word that's a direction by itself is the same after `go`, and any other is a building" {
+  names = Direction.all.map(direction => "{direction.name}")
+    + Building.all.map(building => "{building.name}")
+  name = each(names)
+  start = name[..each(1..=name.size)]
+  word = each(start.lower_ascii(), start.upper_ascii())
+  named = Building.all.filter(building => building.name.starts_with(start))
+
+  alone: Request? = parse(word) catch _ { none }
+  if alone is some(:action(:go(_))) {
+    for line in ["go {word}", "go {word} 1", "{word} 1"] { expect parse(line) == alone }
+  } else if named is [building] {
+    expect parse("go {word}") == :action(:go(:building(building)))
+  } else {
+    expect parse("go {word}") fails :unknown_building
+  }
+
+  for building in named {
+    expect parse("atlas {word}") == :query(:atlas_entry(building))
+  }
+}
