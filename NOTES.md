@@ -10,8 +10,6 @@
 - It doesn't say whether the number of inscriptions in a room is secret. The atlas shows it once the
   building is found. That's a faint hint, since a room with more neighbors has more of them.
   Their order is another: those about buildings nearer to the Watchtower come first.
-- Should `go w` mean west? A letter is a building, so it walks to the Watchtower, though `go w 3` and
-  `go west` walk west. The same goes for n, s and e.
 
 ## Rules that must always hold
 1. Sand is only moved. The desert's total never changes.
@@ -51,6 +49,8 @@
   distance, but a trail of whole ones leads from the Watchtower to every building.
 - The atlas rules out ground that was seen bare. Every entrance is on a street, so it favors sites on
   charted streets, but keeps the others.
+- `go n`, `go s`, `go e` and `go w`, in either case, do just what `n`, `s`, `e` and `w` do, whatever has
+  been found. Any other start of a building's name means the building, as those letters do after `atlas`.
 - An explorer can save up 40 paces. Leaving a room costs none, and walking leaves it first, even
   with none left. A walk that's refused doesn't.
 - When an entrance closes, those inside are put on the surface above it, whether connected or not.

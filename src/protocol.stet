@@ -42,10 +42,11 @@ pub fn parse(line: Str) -> Request {
   }
 }
 
-// A letter by itself is a building, as on the maps, so `go w` leads to the Watchtower.
+// A direction wins over the start of a building's name, so `go w` is west, and `go wa` the
+// Watchtower.
 fn parse_goal(words: [Str]) -> Goal {
   match words {
-    [word] if Direction.from_name(word) is some(direction) => :ahead(direction, 1)
+    [word] if find_direction(word) is some(direction) => :ahead(direction, 1)
     [name] => :building(parse_building(name))
     [word, count] if word.to_int() is none => :ahead(parse_direction(word), parse_stride(count))
     [x, y] => :spot(parse_spot(x, y))
@@ -67,9 +68,13 @@ fn parse_building(word: Str) -> Building {
 }
 
 fn parse_direction(word: Str) -> Direction {
+  find_direction(word) else fail Refusal.unknown_command
+}
+
+fn find_direction(word: Str) -> Direction? {
   Direction.all.first_where(
     direction => word == direction.name or word == direction.name.first_bytes(1)
-  ) else fail Refusal.unknown_command
+  )
 }
 
 fn parse_stride(word: Str) -> Stride {
