@@ -1,15 +1,7 @@
 # Notes
 
 ## Open questions
-- The spec doesn't say what follows the last discovery. Since no discovery may be erased, the city
-  stays as it is, and the dunes go on. A new city takes a new data folder.
-- It doesn't say who may play. Anyone who can reach the port can join, and nothing is encrypted.
-  Explorers are never removed, so 50 addresses can fill the game for good in a minute, or one in 50
-  days. And if a crash or a dropped line loses the reply to `join`, nobody has that name's key. Should
-  unused explorers expire?
-- It doesn't say whether the number of inscriptions in a room is secret. The atlas shows it once the
-  building is found. That's a faint hint, since a room with more neighbors has more of them.
-  Their order is another: those about buildings nearer to the Watchtower come first.
+None.
 
 ## Rules that must always hold
 1. Sand is only moved. The desert's total never changes.
@@ -21,7 +13,7 @@
    counts as uncovered and buried are just the difference that planting its fence now makes eight
    hours later.
 7. No forecast or other reply, refusal or news gives away where an unfound building or street lies,
-   or what an uncopied wall says.
+   or what an uncopied wall says. The number and order of a found room's inscriptions aren't secret.
 
 ## Other rules
 - The desert is 64 by 32 spots. Distances and bearings go the shortest way round, and on a tie that's
@@ -42,7 +34,7 @@
 - Each kind of building is open under its own depth of sand: 0 to 2 feet, or 5 for the Watchtower.
 - Explorers start at the Watchtower, the only building that's known at first. It can be buried too.
 - An explorer sees 6 spots to each side on joining, at each pace and each hour, even from inside a room
-  or while their player is away.
+  or while their player is away. So a newcomer finds what shows from the camp.
 - If several see something in the same hour, whoever acted last gets the credit.
 - An open entrance in sight is found. One bare paving stone in sight charts its whole street.
 - An inscription places a building from the room that it's in. It may lack its bearing or its
@@ -58,9 +50,13 @@
   and reading aren't acting.
 - Everyone hears when a found room is buried or opens again, but only while it has something to copy.
   They hear once that every building has been found, after the other finds of that join, walk or hour.
+- After the last discovery, the city stays as it is, and the dunes go on. A new city takes a new data
+  folder.
 - The latest 100 items of public news are kept, and 20 for each explorer. `news` shows the last 20.
+- Anyone who can reach the port may join, and nothing is encrypted. Explorers don't expire, and whoever
+  loses a key joins under another name.
 - Before signing in, a line that isn't `join`, `resume`, `help` or blank ends the connection. So do
   five minutes of silence, or an hour once signed in, and any line of over 256 bytes.
 - There's room for 10,000 explorers. An address may try to join 200 times a day, and an explorer may
   make 20 requests a second, in bursts of 200. `quit` and lines that aren't commands don't count, and a
-  restart resets both counts. A lost key can't be recovered.
+  restart resets both counts.

@@ -15,6 +15,9 @@ new game, which is otherwise random. An hour of the game takes 5 seconds, or as 
 Seed 1 is for the walkthrough below. Leave `--seed` out of a real game, since a player can try small
 seeds until the dunes match, and then knows the city.
 
+Open the port only to people you trust. Anyone who can reach it may join, and nothing is encrypted.
+Explorers don't expire, so strangers could fill the game's 10,000 places for good.
+
 ## Playing
 
 Connect with `nc 127.0.0.1 4000`, or with telnet. In the first minute of seed 1, try these lines:
@@ -34,6 +37,7 @@ the fence goes north of the likely site. Within a minute, you hear:
 
 Then `go dyeworks`, `enter`, `copy`, and see the `atlas` for your next lead. `help` lists every
 command. Keep the `resume KEY` line that `join` gives you, since it's the only way to sign in again.
+If you lose it, join under another name.
 
 A reply ends with an empty line. A refusal begins with `!`, and news, which comes between replies,
 with `*`.
@@ -54,8 +58,8 @@ with `*`.
   a building that hasn't been found. Whoever leaves or is put out stands above the entrance.
 - **The game keeps its secret.** No reply, refusal or news depends on where the unfound buildings and
   streets lie, or on what the uncopied walls say. A join, a walk or an hour reveals only the open doors
-  and the streets with a bare stone in an explorer's sight, and `copy` only the walls of that room. How
-  many inscriptions a found building has is public.
+  and the streets with a bare stone in an explorer's sight, and `copy` only the walls of that room. The
+  number and order of a found room's inscriptions aren't secret.
 - **The sand that a forecast works out is what eight hours bring,** and no command but `fence` and
   `pull` changes that.
 - **The sites that a forecast says a fence would uncover and bury are just the difference that planting
