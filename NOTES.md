@@ -14,6 +14,9 @@ None.
    hours later.
 7. No forecast or other reply, refusal or news gives away where an unfound building or street lies,
    or what an uncopied wall says. The number and order of a found room's inscriptions aren't secret.
+8. Each relic is in exactly one place: its room, one explorer's hands, one spot, or home. None is lost
+   or doubled, and one that's home stays home. An explorer hauls one at most.
+9. A relic only changes spots with its hauler's steps, and never onto more than 3 feet of sand.
 
 ## Other rules
 - The desert is 64 by 32 spots. Distances and bearings go the shortest way round, and on a tie that's
@@ -47,9 +50,24 @@ None.
   with none left. A walk that's refused doesn't.
 - When an entrance closes, those inside are put on the surface above it, whether connected or not.
 - An explorer who hasn't acted for 72 hours of the game is left off other people's maps. Looking
-  and reading aren't acting.
-- Everyone hears when a found room is buried or opens again, but only while it has something to copy.
-  They hear once that every building has been found, after the other finds of that join, walk or hour.
+  and reading aren't acting, and nor is a request that's refused. A walk of no steps is.
+- An idle hauler's relic is dropped on the surface in the first hour that they're left off the maps, and
+  everyone hears. If they're inside a room, even the Watchtower, they stay there without it.
+- Everyone hears when a found room is buried or opens again, but only while it has something to copy,
+  or its relic hasn't been taken. A relic in a hauler's hands isn't in its room, even if the hauler is.
+- Everyone hears once that every building has been found, after the other finds of that join, walk or
+  hour. They hear of each relic that comes home, and after the nineteenth, once, that all are home.
+- A game that was saved before there were relics has each one in its room.
+- `take` inside a room only reaches that room's own relic. Outside, it only reaches those that were
+  dropped on that spot, by anyone, and takes the first alphabetically.
+- A hauler walks the same route as anyone else. A street is cheap whether it's bare or not, but only if
+  it was charted when the walk began. The depth of the spot that they leave doesn't matter.
+- A hauler's walk stops before the first step that's too deep or can't be paid for, and isn't refused.
+  They keep their unspent paces. If that step is both, they're told of the sand.
+- A hauler can't step onto an open Watchtower that has 4 or 5 feet of sand, but can enter it if they
+  already stand there. One who is put out of a closing room keeps the relic.
+- On `look` and `map`, a fence, a building or an explorer hides a `$`, and a `$` hides a bare street.
+  `look` explains `$` only when it shows one. Forecasts and the atlas don't mark relics.
 - After the last discovery, the city stays as it is, and the dunes go on. A new city takes a new data
   folder.
 - The latest 100 items of public news are kept, and 20 for each explorer. `news` shows the last 20.
