@@ -91,6 +91,7 @@ pub fn perform(
       world.leave(name)
       "You are out in the wind."
     }
+    :take_relic => "You take up the {world.take_relic(name).title()} relic."
   }
 }
 

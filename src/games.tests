@@ -13,13 +13,30 @@ import ./world { World }
 // `city` is a copy of the secret, for a test to check the replies against.
 pub data Game { state: State, city: City }
 
-pub fn new_game(seed: u64) -> Game {
+fn empty_game(seed: u64) -> Game {
   var state = State()
   state.begin(seed)
-  for name in ["ann", "bo"] { state.join(name, sha256.sha256(name)) }
   var rng = random.new(seed)
   Game { state, city: City(edit rng) }
 }
+
+pub fn new_game(seed: u64) -> Game {
+  var game = empty_game(seed)
+  for name in ["ann", "bo"] { game.join(name) }
+  game
+}
+
+// It's Day 1, 08:00, and ann stands alone on the open Dyeworks at 44,21, with 40 paces. Copper
+// Street (44,16 to 44,30) and Sweepers' Alley (44,23 to 60,23) are charted.
+pub fn game_at_the_dyeworks() -> Game {
+  var game = empty_game(1)
+  game.join("ann")
+  game.play_all("ann", ["go 45 20", "fence", "go 48 20", "fence", "go 44 21"])
+  game.pass_hours(8)
+  game
+}
+
+pub fn Game.join(edit self, name: Name) { @state.join(name, sha256.sha256(name)) }
 
 pub fn Game.world(self) -> World { @state.world() }
 
@@ -29,6 +46,10 @@ pub fn Game.play(edit self, name: Name, line: Str) -> Text {
     :action(action) => @act(name, action)
     :quit => ""
   }
+}
+
+pub fn Game.play_all(edit self, name: Name, lines: [Str]) {
+  for line in lines { _ = @play(name, line) }
 }
 
 // As in the store, a refusal leaves the State as it was.

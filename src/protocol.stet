@@ -4,14 +4,14 @@ import ./grid { Column, Direction, Row, Spot }
 import ./refusal { Refusal }
 
 // A spot that is none stands for the one where the explorer is.
-pub type Query = help | look | map | forecast(Spot?) | atlas | atlas_entry(Building) | news
+pub type Query = help | look | map | forecast(Spot?) | atlas | atlas_entry(Building) | relics | news
 
 // Any further, and the way round the back of the desert could be the shorter one.
 pub type Stride = Int where 1 <= it < grid.height / 2
 
 pub type Goal = spot(Spot) | building(Building) | ahead(Direction, Stride)
 
-pub type Action = go(Goal) | fence | pull(Spot?) | enter | copy_walls | leave
+pub type Action = go(Goal) | fence | pull(Spot?) | enter | copy_walls | leave | take_relic
 
 pub type Request = query(Query) | action(Action) | quit
 
@@ -24,6 +24,7 @@ pub fn parse(line: Str) -> Request {
     ["map"] => :query(:map)
     ["atlas"] => :query(:atlas)
     ["atlas", name] => :query(:atlas_entry(parse_building(name)))
+    ["relics"] => :query(:relics)
     ["news"] => :query(:news)
     ["go", ..] => :action(:go(parse_goal(words[1..])))
     ["forecast"] => :query(:forecast(none))
@@ -35,6 +36,7 @@ pub fn parse(line: Str) -> Request {
     ["enter"] => :action(:enter)
     ["copy"] => :action(:copy_walls)
     ["leave"] => :action(:leave)
+    ["take"] => :action(:take_relic)
     ["quit"] => :quit
     [word] => :action(:go(:ahead(parse_direction(word), 1)))
     [word, count] => :action(:go(:ahead(parse_direction(word), parse_stride(count))))

@@ -10,6 +10,8 @@ import ./maps { Frame, Marks }
 import ./news { Bookmark }
 import ./phrases { clock, door_status, hours, weather }
 import ./protocol { Query }
+import ./relic_pages
+import ./relics { Relic }
 import ./state { State }
 import ./view { View }
 import ./world { sight }
@@ -32,6 +34,8 @@ const help = """
   pull [X Y]        take down one of your fences
   enter, leave      go into the open building that you stand on, or come out
   copy              copy a room's inscriptions into the atlas
+  take              take up the relic of the room that you're in
+  relics            where each found building's relic is
   atlas [NAME]      the shared street plan and its leads, or one building's sites
   news              what has happened lately
   quit
@@ -58,6 +62,7 @@ pub fn run(state: State, name: Name, query: Query) -> Text {
     :forecast(spot) => forecasts.describe(world.desert, world.atlas, name, spot else here)
     :atlas => atlas_pages.overview(world.view(), here)
     :atlas_entry(building) => atlas_pages.entry(world.view(), building)
+    :relics => relic_pages.overview(world.view(), state.explorers)
     :news => {
       items = state.news.since(name, Bookmark {})
       if items.is_empty() { return "Nothing has happened yet." }
@@ -68,7 +73,7 @@ pub fn run(state: State, name: Name, query: Query) -> Text {
 
 pub fn look(state: State, name: Name) -> Text {
   world = state.world()
-  if world.underground.get(name) is some(room) { return look_inside(world.view(), room) }
+  if world.underground.get(name) is some(room) { return look_inside(world.view(), name, room) }
   look_outside(world.view(), state.active_explorers(world.desert.hour), name, state.explorer(name))
 }
 
@@ -86,6 +91,7 @@ fn look_outside(view: View, active: [(Name, Spot)], name: Name, explorer: Explor
   lines.push(
     "You are at {explorer.spot.label()}, with {paces.with_noun("pace", "paces")} in your legs."
   )
+  if view.relics.hauled_by(name) is some(relic) { lines.push(relic_pages.in_hand(relic)) }
 
   for fence in view.desert.fences {
     if fence.owner == name { lines.push(fence_status(view.desert, fence)) }
@@ -112,7 +118,7 @@ fn look_outside(view: View, active: [(Name, Spot)], name: Name, explorer: Explor
   lines.join("\n")
 }
 
-fn look_inside(view: View, room: Building) -> Text {
+fn look_inside(view: View, name: Name, room: Building) -> Text {
   uncopied = view.count_uncopied(room)
   walls = if uncopied == 0 {
     "There's nothing left to copy. Type: leave"
@@ -120,7 +126,10 @@ fn look_inside(view: View, room: Building) -> Text {
     "The walls have {uncopied.with_noun("inscription", "inscriptions")} that the atlas lacks. Type: copy"
   }
 
-  "You are inside the {room.title()}.\n{room.room}\n{walls}"
+  var lines: List<Text> = ["You are inside the {room.title()}.", room.room, walls]
+  if Relic.of(room) is some(relic) { lines.push(relic_pages.in_room(view, relic)) }
+  if view.relics.hauled_by(name) is some(relic) { lines.push(relic_pages.in_hand(relic)) }
+  lines.join("\n")
 }
 
 fn fence_status(desert: Desert, fence: Fence) -> Text {

@@ -19,4 +19,8 @@ pub table Refusal  | message: Str {
   door_buried      | "The way in is under the sand. A fence upwind would clear it."
   not_inside       | "You aren't inside a building."
   inside           | "You can't do that down here. Type: leave"
+  hands_full       | "You can only haul one relic at a time."
+  relic_gone       | "This room's relic has already been taken."
+  home_for_good    | "The Watchtower has no relic of its own, and those that are home stay home."
+  no_relic_here    | "No relic has been dropped here. To take a building's relic, enter it first."
 }

@@ -183,6 +183,10 @@ pub fn State.explorer(self, name: Name) -> Explorer {
   @explorers.get(name) else panic("an explorer is never removed")
 }
 
+pub fn hauler(everyone: Explorers, name: Name) -> Explorer {
+  everyone.get(name) else panic("only an explorer can haul a relic")
+}
+
 // The most recently active come first.
 pub fn State.active_explorers(self, hour: Size) -> List<(Name, Spot)> {
   recent = @explorers.all_by(it => it.acted_at).from((hour - active_hours, 0)).reversed().to_list()

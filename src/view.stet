@@ -3,11 +3,13 @@ import ./atlas { Atlas }
 import ./buildings { Building }
 import ./desert { Desert }
 import ./explorers { Name }
+import ./relics { Relics }
 
 pub data View {
   desert: read Desert,
   atlas: read Atlas,
   underground: read Map<Name, Building>,
+  relics: read Relics,
   uncopied: List<Size>,  // in the order of Building.all, with 0 for one that hasn't been found
 }
 

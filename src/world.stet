@@ -13,6 +13,7 @@ import ./explorers { Name }
 import ./fences { Fence }
 import ./grid { Spot }
 import ./refusal { Refusal }
+import ./relics { Relic, Relics }
 import ./truth
 import ./view { View }
 
@@ -23,6 +24,7 @@ pub type World {
   pub readonly desert: Desert,
   pub readonly atlas: Atlas,
   pub readonly underground: Map<Name, Building> = Map(),
+  pub readonly relics: Relics = Relics(),
   city: City,
 }
   claim is_faithful(@atlas, @city)
@@ -73,7 +75,13 @@ pub fn World.new(seed: u64) -> World {
 }
 
 pub fn World.view(self) -> View {
-  View { desert: @desert, atlas: @atlas, underground: @underground, uncopied: @count_uncopied() }
+  View {
+    desert: @desert,
+    atlas: @atlas,
+    underground: @underground,
+    relics: @relics,
+    uncopied: @count_uncopied(),
+  }
 }
 
 // Where new explorers start.
@@ -169,6 +177,13 @@ fn World.uncopied_in(self, room: Building) -> List<Clue> {
   claim result == @walls_left(room)
 
   @city.inscriptions.filter(clue => clue.anchor == room and not @atlas.clues.has(clue))
+}
+
+// ## Relics
+
+pub fn World.take_relic(edit self, name: Name) -> Relic {
+  room = @underground.get(name) else fail Refusal.no_relic_here
+  @relics.take_from_room(name, room)
 }
 
 // ## Looking around
@@ -311,6 +326,7 @@ pub spec fn look_alike(one: World, other: World) -> Bool {
   identical(one.desert, other.desert)
     and identical(one.atlas, other.atlas)
     and identical(one.underground, other.underground)
+    and identical(one.relics, other.relics)
     and every room: Building {
       if one.atlas.finds.has(room) { one.walls_left(room).size == other.walls_left(room).size }
     }

@@ -1,0 +1,56 @@
+// Where each of the city's relics is. Nothing here knows where an unfound building lies.
+import server/store
+import ./buildings { Building }
+import ./explorers { Name }
+import ./grid { Spot }
+import ./refusal { Refusal }
+import ./sand { Sand }
+
+// A relic can't be hauled onto more sand than this, or taken from under it.
+pub const max_depth = 3
+
+// A relic goes by the name of the building that it comes from.
+pub type Relic = Building where it != buildings.landmark
+
+// In alphabetical order.
+pub const all: List<Relic> = Building.all.filter_map(building => Relic.of(building))
+
+// `home` has the name of whoever brought it.
+pub type Whereabouts = in_room | hauled(Name) | dropped(Spot) | home(Name)
+
+// A relic that has never been moved is in its room.
+pub type Relics { moved: Map<Relic, Whereabouts> = Map() }
+
+pub Relics is store.Row
+
+pub fn Relics.new() -> Relics { Relics {} }
+
+pub fn Relics.whereabouts(self, relic: Relic) -> Whereabouts { @moved.get(relic) else :in_room }
+
+pub fn Relics.hauled_by(self, name: Name) -> Relic? { @first_at(:hauled(name)) }
+
+fn Relics.first_at(self, place: Whereabouts) -> Relic? {
+  all.first_where(relic => @whereabouts(relic) == place)
+}
+
+pub fn Relics.count_home(self) -> Size { all.count(relic => @whereabouts(relic) is :home(_)) }
+
+// The room's own relic, if it's still there.
+pub fn Relics.left_in(self, room: Building) -> Relic? {
+  relic = try Relic.of(room)
+  if @whereabouts(relic) is :in_room { relic } else { none }
+}
+
+pub fn is_too_deep(sand: Sand, spot: Spot) -> Bool { sand.depth(spot) > max_depth }
+
+// ## Moving them
+
+pub fn Relics.take_from_room(edit self, name: Name, room: Building) -> Relic {
+  if @hauled_by(name) is not none { fail Refusal.hands_full }
+  relic = @left_in(room)
+    else fail if room == buildings.landmark { Refusal.home_for_good } else { Refusal.relic_gone }
+  @moved[relic] = :hauled(name)
+  relic
+}
+
+expect all.size == 19 and all.map(relic => relic.title()).is_sorted()
