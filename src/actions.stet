@@ -91,7 +91,8 @@ pub fn perform(
       world.leave(name)
       "You are out in the wind."
     }
-    :take_relic => "You take up the {world.take_relic(name).title()} relic."
+    :take_relic => "You take up the {world.take_relic(name, explorer.spot).title()} relic."
+    :drop_relic => drop_relic(edit world, edit news, name, explorer.spot)
   }
 }
 
@@ -156,4 +157,15 @@ fn copy_walls(edit world: World, edit news: News, name: Name) -> Text {
 
   news.announce(world.desert.hour, "{name} has copied the walls of the {copied[0].anchor.title()}.")
   "You copy into the atlas:\n" + copied.map(clue => "  {clue.words()}").join("\n")
+}
+
+fn drop_relic(edit world: World, edit news: News, name: Name, spot: Spot) -> Text {
+  relic = world.drop_relic(name, spot)
+  if world.relics.whereabouts(relic) is :dropped(_) {
+    return "You set down the {relic.title()} relic."
+  }
+
+  news.announce(world.desert.hour, "{name} has brought the {relic.title()} relic home.")
+  if world.relics.are_all_home() { news.announce(world.desert.hour, "Every relic is home.") }
+  "The {relic.title()} relic is home."
 }

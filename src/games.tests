@@ -36,6 +36,13 @@ pub fn game_at_the_dyeworks() -> Game {
   game
 }
 
+// The same, once ann has gone in and taken the relic.
+pub fn game_with_a_hauler() -> Game {
+  var game = game_at_the_dyeworks()
+  game.play_all("ann", ["enter", "take"])
+  game
+}
+
 pub fn Game.join(edit self, name: Name) { @state.join(name, sha256.sha256(name)) }
 
 pub fn Game.world(self) -> World { @state.world() }

@@ -11,7 +11,15 @@ pub type Stride = Int where 1 <= it < grid.height / 2
 
 pub type Goal = spot(Spot) | building(Building) | ahead(Direction, Stride)
 
-pub type Action = go(Goal) | fence | pull(Spot?) | enter | copy_walls | leave | take_relic
+pub type Action =
+  | go(Goal)
+  | fence
+  | pull(Spot?)
+  | enter
+  | copy_walls
+  | leave
+  | take_relic
+  | drop_relic
 
 pub type Request = query(Query) | action(Action) | quit
 
@@ -37,6 +45,7 @@ pub fn parse(line: Str) -> Request {
     ["copy"] => :action(:copy_walls)
     ["leave"] => :action(:leave)
     ["take"] => :action(:take_relic)
+    ["drop"] => :action(:drop_relic)
     ["quit"] => :quit
     [word] => :action(:go(:ahead(parse_direction(word), 1)))
     [word, count] => :action(:go(:ahead(parse_direction(word), parse_stride(count))))

@@ -34,7 +34,8 @@ const help = """
   pull [X Y]        take down one of your fences
   enter, leave      go into the open building that you stand on, or come out
   copy              copy a room's inscriptions into the atlas
-  take              take up the relic of the room that you're in
+  take              take up the relic of the room that you're in, or one dropped here
+  drop              set your relic down, or bring it home inside the Watchtower
   relics            where each found building's relic is
   atlas [NAME]      the shared street plan and its leads, or one building's sites
   news              what has happened lately
@@ -81,13 +82,15 @@ fn look_outside(view: View, active: [(Name, Spot)], name: Name, explorer: Explor
   paces = explorer.paces_at(view.desert.hour)
 
   var lines: List<Text> = [weather(view.desert)]
-  lines += maps.close_up(
+  picture = maps.close_up(
     Frame.around(explorer.spot, sight),
     view.desert,
     view.atlas,
     marks_for(view, active, explorer.spot),
   )
+  lines += picture
   lines.push(maps.close_up_key)
+  if picture.any(row => row.contains("$")) { lines.push("$ a dropped relic") }
   lines.push(
     "You are at {explorer.spot.label()}, with {paces.with_noun("pace", "paces")} in your legs."
   )
@@ -148,6 +151,12 @@ fn marks_for(view: View, active: [(Name, Spot)], viewer: Spot) -> Marks {
   var marks = maps.landmarks(view.desert, view.atlas)
   for (_, spot) in active {
     if not marks.has(spot) { marks[spot] = "&" }
+  }
+
+  for relic in relics.all {
+    if view.relics.whereabouts(relic) is :dropped(spot) and not marks.has(spot) {
+      marks[spot] = "$"
+    }
   }
 
   marks[viewer] = "@"

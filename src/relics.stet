@@ -35,6 +35,8 @@ fn Relics.first_at(self, place: Whereabouts) -> Relic? {
 
 pub fn Relics.count_home(self) -> Size { all.count(relic => @whereabouts(relic) is :home(_)) }
 
+pub fn Relics.are_all_home(self) -> Bool { @count_home() == all.size }
+
 // The room's own relic, if it's still there.
 pub fn Relics.left_in(self, room: Building) -> Relic? {
   relic = try Relic.of(room)
@@ -50,6 +52,27 @@ pub fn Relics.take_from_room(edit self, name: Name, room: Building) -> Relic {
   relic = @left_in(room)
     else fail if room == buildings.landmark { Refusal.home_for_good } else { Refusal.relic_gone }
   @moved[relic] = :hauled(name)
+  relic
+}
+
+pub fn Relics.take_from_ground(edit self, name: Name, spot: Spot, sand: Sand) -> Relic {
+  if @hauled_by(name) is not none { fail Refusal.hands_full }
+  relic = @first_at(:dropped(spot)) else fail Refusal.no_relic_here
+  if is_too_deep(sand, spot) { fail Refusal.relic_buried }
+  @moved[relic] = :hauled(name)
+  relic
+}
+
+pub fn Relics.set_down(edit self, name: Name, spot: Spot) -> Relic {
+  relic = @hauled_by(name) else fail Refusal.not_hauling
+  @moved[relic] = :dropped(spot)
+  relic
+}
+
+pub fn Relics.bring_home(edit self, name: Name, room: Building) -> Relic {
+  relic = @hauled_by(name) else fail Refusal.not_hauling
+  if room != buildings.landmark { fail Refusal.not_home }
+  @moved[relic] = :home(name)
   relic
 }
 

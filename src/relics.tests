@@ -1,16 +1,18 @@
-import ./games { game_at_the_dyeworks, new_game }
+import ./games { Game, game_at_the_dyeworks, game_with_a_hauler, new_game }
 
 test "a relic is taken from inside its room, once, and for no paces" {
   var game = game_at_the_dyeworks()
   expect game.play("ann", "relics")
     == "0 of the 19 relics are home.\nDyeworks: in its room at 44,21"
   expect game.play("ann", "take") fails :no_relic_here
+  expect game.play("ann", "drop") fails :not_hauling
   expect game.play("ann", "enter").contains("Its relic is here: a copper cauldron")
 
   taken = game.play("ann", "take")
   expect taken.starts_with("You take up the Dyeworks relic.\n")
   expect taken.ends_with("Its relic has been taken.\nYou are hauling the Dyeworks relic.")
   expect game.play("ann", "take") fails :hands_full
+  expect game.play("ann", "drop") fails :not_home
   expect game.play("ann", "relics").ends_with("\nDyeworks: hauled by ann, at 44,21")
   expect game.play("ann", "leave")
     .contains("with 40 paces in your legs.\nYou are hauling the Dyeworks relic.")
@@ -25,4 +27,84 @@ test "the Watchtower has no relic, and an unfound building's isn't listed" {
   expect game.play("ann", "relics") == "0 of the 19 relics are home."
   expect not game.play("ann", "enter").contains("relic")
   expect game.play("ann", "take") fails :home_for_good
+}
+
+test "a relic that's dropped inside the Watchtower is home for good" {
+  var game = game_with_a_hauler()
+  game.play_all("ann", ["s 2", "e 7", "enter"])
+  expect game.play("ann", "drop").starts_with("The Dyeworks relic is home.\n")
+  expect game.play("ann", "news").count(": ann has brought the Dyeworks relic home.\n") == 1
+  expect game.play("ann", "drop") fails :not_hauling
+  expect game.play("ann", "take") fails :home_for_good
+  expect not game.play("ann", "leave").contains("relic")
+  expect game.play("ann", "take") fails :no_relic_here
+  expect game.play("ann", "relics")
+    == "1 of the 19 relics are home.\nDyeworks: home, brought by ann"
+}
+
+test "a relic that's dropped on top of the Watchtower isn't home, and can't be reached from inside" {
+  var game = game_with_a_hauler()
+  _ = game.play("ann", "go watchtower")
+  expect game.play("ann", "drop").starts_with("You set down the Dyeworks relic.\n")
+  expect game.play("ann", "relics") == "0 of the 19 relics are home.\nDyeworks: lying at 51,23"
+  _ = game.play("ann", "enter")
+  expect game.play("ann", "take") fails :home_for_good
+}
+
+// What ann's `look` and `map` both show at a spot in her sight.
+fn mark_at(edit game: Game, x: Int, y: Int) -> u8 {
+  here = game.state.explorer("ann").spot
+  near = game.play("ann", "look").lines()[8 + y - here.y][23 + 3 * (x - here.x)]
+  expect game.play("ann", "map").lines()[2 + y][3 + x] == near
+  near
+}
+
+test "a dropped relic is marked on the maps, until anyone takes it" {
+  var game = game_with_a_hauler()
+  game.play_all("ann", ["e 2", "drop", "n 2"])
+  expect mark_at(edit game, 46, 21) == '$'
+  expect game.play("ann", "look").contains("\n$ a dropped relic\n")
+  for line in ["forecast", "atlas"] { expect not game.play("ann", line).contains("$") }
+
+  game.join("bob")
+  _ = game.play("bob", "go 46 21")
+  expect mark_at(edit game, 46, 21) == '&'
+  taken = game.play("bob", "take")
+  expect taken.starts_with("You take up the Dyeworks relic.") and taken.contains("with 33 paces")
+  expect game.play("ann", "relics").ends_with("\nDyeworks: hauled by bob, at 46,21")
+
+  _ = game.play("ann", "go 46 21")
+  expect game.play("ann", "take") fails :no_relic_here
+  game.play_all("ann", ["go dyeworks", "enter"])
+  expect game.play("ann", "take") fails :relic_gone
+  expect not game.play("bob", "e").contains("$")
+}
+
+test "a building or a fence hides a dropped relic's mark, and a bare street doesn't" {
+  var game = game_with_a_hauler()
+  game.play_all("ann", ["leave", "drop", "s"])
+  expect mark_at(edit game, 44, 21) == 'D'
+  game.play_all("ann", ["n", "take"])
+  expect mark_at(edit game, 44, 23) == '#'
+  game.play_all("ann", ["s 2", "drop", "e"])
+  expect mark_at(edit game, 44, 23) == '$'
+  _ = game.play("ann", "fence")
+  expect mark_at(edit game, 44, 23) == '-'
+}
+
+test "of two relics on one spot, the first alphabetically is taken, whichever was dropped first" {
+  var game = game_with_a_hauler()
+  game.join("bob")
+  game.play_all("ann", ["s 2", "e 7"])
+  game.play_all("bob", ["go 57 20", "fence", "go 54 20", "fence", "go 51 20", "fence"])
+  game.pass_hours(12)
+  game.play_all("bob", ["go kiln", "enter", "take", "go watchtower"])
+
+  names = each(["ann", "bob"], ["bob", "ann"])
+  _ = game.play(names[0], "drop")
+  expect game.play(names[1], "take") fails :hands_full
+  _ = game.play(names[1], "drop")
+  expect game.play("ann", "relics").ends_with("\nDyeworks: lying at 51,23\nKiln: lying at 51,23")
+  expect game.play("bob", "take").starts_with("You take up the Dyeworks relic.")
+  expect game.play("ann", "take").starts_with("You take up the Kiln relic.")
 }

@@ -181,9 +181,14 @@ fn World.uncopied_in(self, room: Building) -> List<Clue> {
 
 // ## Relics
 
-pub fn World.take_relic(edit self, name: Name) -> Relic {
-  room = @underground.get(name) else fail Refusal.no_relic_here
-  @relics.take_from_room(name, room)
+pub fn World.take_relic(edit self, name: Name, spot: Spot) -> Relic {
+  if @underground.get(name) is some(room) { return @relics.take_from_room(name, room) }
+  @relics.take_from_ground(name, spot, @desert.sand)
+}
+
+pub fn World.drop_relic(edit self, name: Name, spot: Spot) -> Relic {
+  if @underground.get(name) is some(room) { return @relics.bring_home(name, room) }
+  @relics.set_down(name, spot)
 }
 
 // ## Looking around
