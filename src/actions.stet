@@ -4,11 +4,13 @@ import ./atlas { Atlas }
 import ./explorers { Explorer, Name }
 import ./fences
 import ./grid { Spot }
+import ./hauling
 import ./news { News }
 import ./protocol { Action, Goal }
 import ./queries
 import ./refusal { Refusal }
 import ./reports
+import ./sand { Sand }
 import ./state { save_turn, State }
 import ./world { Lookout, World }
 
@@ -107,18 +109,37 @@ fn walk(
   claim every other, room in world.underground { (old world).underground.get(other) == room }
   claim if succeeds { not world.underground.has(name) }
   claim if succeeds {
-    result == describe_walk(explorer.spot, destination_of(goal, old explorer.spot, old world.atlas))
+    to = destination_of(goal, old explorer.spot, old world.atlas)
+    result
+      == describe_walk(explorer.spot, to, old world.relics.is_hauling(name), old world.desert.sand)
   }
 
   destination = destination_of(goal, explorer.spot, world.atlas)
+  is_hauling = world.relics.is_hauling(name)
   world.leave(name)
-  route = explorer.walk_toward(destination)
+  route = advance(edit explorer, destination, is_hauling, world.desert.sand, world.atlas)
   reports.survey(edit world, edit news, lookouts_along(route, name))
-  describe_walk(explorer.spot, destination)
+  describe_walk(explorer.spot, destination, is_hauling, world.desert.sand)
 }
 
-fn describe_walk(reached: Spot, destination: Spot) -> Text {
+// Returns each spot that the explorer steps on.
+pub fn advance(
+  edit explorer: Explorer,
+  goal: Spot,
+  is_hauling: Bool,
+  sand: Sand,
+  atlas: Atlas,
+) -> List<Spot> {
+  if is_hauling { return hauling.haul_toward(edit explorer, goal, sand, atlas) }
+  explorer.walk_toward(goal)
+}
+
+fn describe_walk(reached: Spot, destination: Spot, is_hauling: Bool, sand: Sand) -> Text {
   if reached == destination { return "You walk to {destination.label()}." }
+  if is_hauling and hauling.deep_sand_ahead(reached, destination, sand) is some(dune) {
+    return "The sand at {dune.label()} is too deep for the relic."
+  }
+
   left = reached.paces_to(destination)
   "You stop for breath, {left.with_noun("pace", "paces")} short of {destination.label()}."
 }

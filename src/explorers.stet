@@ -64,13 +64,7 @@ fn Explorer.step_toward(edit self, goal: Spot) -> Bool {
   }
 
   if @spot == goal or @paces == 0 { return false }
-  way = @spot.offset_to(goal)
-  @spot = if way.east.abs() > way.south.abs() {
-    @spot.moved(:east, way.east.sign())
-  } else {
-    @spot.moved(:south, way.south.sign())
-  }
-
+  @spot = @spot.next_toward(goal)
   @paces -= 1
   true
 }

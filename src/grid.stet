@@ -65,6 +65,16 @@ pub fn Spot.paces_to(self, other: Spot) -> Size {
   offset.east.abs() + offset.south.abs()
 }
 
+// The next spot on the route that everyone takes to a goal.
+pub fn Spot.next_toward(self, goal: Spot) -> Spot {
+  way = @offset_to(goal)
+  if way.east.abs() > way.south.abs() {
+    @moved(:east, way.east.sign())
+  } else {
+    @moved(:south, way.south.sign())
+  }
+}
+
 expect Spot { x: 0, y: 0 }.moved(:west, 1) == Spot { x: 63, y: 0 }
 expect Spot { x: 5, y: 31 }.moved(:south, 2) == Spot { x: 5, y: 1 }
 expect Spot { x: 62, y: 1 }.offset_to(Spot { x: 1, y: 30 }) == Offset { east: 3, south: -3 }

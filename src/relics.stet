@@ -29,6 +29,8 @@ pub fn Relics.whereabouts(self, relic: Relic) -> Whereabouts { @moved.get(relic)
 
 pub fn Relics.hauled_by(self, name: Name) -> Relic? { @first_at(:hauled(name)) }
 
+pub fn Relics.is_hauling(self, name: Name) -> Bool { @hauled_by(name) is not none }
+
 fn Relics.first_at(self, place: Whereabouts) -> Relic? {
   all.first_where(relic => @whereabouts(relic) == place)
 }
@@ -48,7 +50,7 @@ pub fn is_too_deep(sand: Sand, spot: Spot) -> Bool { sand.depth(spot) > max_dept
 // ## Moving them
 
 pub fn Relics.take_from_room(edit self, name: Name, room: Building) -> Relic {
-  if @hauled_by(name) is not none { fail Refusal.hands_full }
+  if @is_hauling(name) { fail Refusal.hands_full }
   relic = @left_in(room)
     else fail if room == buildings.landmark { Refusal.home_for_good } else { Refusal.relic_gone }
   @moved[relic] = :hauled(name)
@@ -56,7 +58,7 @@ pub fn Relics.take_from_room(edit self, name: Name, room: Building) -> Relic {
 }
 
 pub fn Relics.take_from_ground(edit self, name: Name, spot: Spot, sand: Sand) -> Relic {
-  if @hauled_by(name) is not none { fail Refusal.hands_full }
+  if @is_hauling(name) { fail Refusal.hands_full }
   relic = @first_at(:dropped(spot)) else fail Refusal.no_relic_here
   if is_too_deep(sand, spot) { fail Refusal.relic_buried }
   @moved[relic] = :hauled(name)

@@ -55,7 +55,7 @@ pub fn actions_keep_the_secret(
 // A walk earns what shows from the spots that it steps on, and a copy earns one room's walls.
 spec fn earns_the_same(one: Scene, other: Scene, name: Name, action: Action) -> Bool {
   match action {
-    :go(goal) if one.route_to(goal) returns route => every spot in route {
+    :go(goal) if one.route_to(name, goal) returns route => every spot in route {
       show_the_same(one.world, other.world, spot)
     }
     :copy_walls if one.world.underground.get(name) is some(room) =>

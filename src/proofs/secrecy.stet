@@ -17,9 +17,10 @@ fn scene_of(game: State, name: Name) -> Scene {
   Scene { world: game.world(), news: copy game.news, explorer }
 }
 
-fn Scene.route_to(self, goal: Goal) -> List<Spot> {
+fn Scene.route_to(self, name: Name, goal: Goal) -> List<Spot> {
   var walker = copy @explorer
-  walker.walk_toward(actions.destination_of(goal, walker.spot, @world.atlas))
+  to = actions.destination_of(goal, walker.spot, @world.atlas)
+  actions.advance(edit walker, to, @world.relics.is_hauling(name), @world.desert.sand, @world.atlas)
 }
 
 inline fn Scene.perform(edit self, name: Name, action: Action) -> Outcome<Text> fails nothing {
@@ -116,7 +117,10 @@ fn go_in_both(edit one: Scene, edit other: Scene, name: Name, goal: Goal) -> Boo
   var first = copy one, second = copy other
   first.world.leave(name)
   second.world.leave(name)
-  lookouts = actions.lookouts_along(first.explorer.walk_toward(to), name)
+  is_hauling = one.world.relics.is_hauling(name)
+  route =
+    actions.advance(edit first.explorer, to, is_hauling, one.world.desert.sand, one.world.atlas)
+  lookouts = actions.lookouts_along(route, name)
   survey_in_both(edit first.world, edit second.world, edit first.news, edit second.news, lookouts)
 
   told = one.perform(name, :go(goal))
