@@ -7,6 +7,7 @@ import ./explorers { Name }
 import ./grid { Spot }
 import ./protocol
 import ./queries
+import ./refusal { Refusal }
 import ./state { State }
 import ./world { World }
 
@@ -69,6 +70,13 @@ pub fn Game.act(edit self, name: Name, action: protocol.Action) -> Text {
 
 pub fn Game.pass_hours(edit self, hours: Int) {
   for _ in 0..hours { @state.pass_hour() }
+}
+
+// The news that someone hears while something happens.
+pub fn heard_by(edit game: Game, name: Name, event: fn(edit Game) fails Refusal) -> List<Text> {
+  bookmark = game.state.news.end_for(name)
+  event(edit game)
+  game.state.news.since(name, bookmark).map(item => item.text)
 }
 
 pub fn Game.wait_at_camp(edit self, name: Name, sign: Str) {

@@ -78,4 +78,13 @@ pub fn Relics.bring_home(edit self, name: Name, room: Building) -> Relic {
   relic
 }
 
+// A relic whose hauler has been idle for too long, and where they stand.
+pub data Abandoned { relic: Relic, hauler: Name, spot: Spot }
+
+pub fn Relics.abandon(edit self, abandoned: [Abandoned]) {
+  require abandoned.all(left => @whereabouts(left.relic) == :hauled(left.hauler))
+
+  for left in abandoned { @moved[left.relic] = :dropped(left.spot) }
+}
+
 expect all.size == 19 and all.map(relic => relic.title()).is_sorted()

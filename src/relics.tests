@@ -1,4 +1,4 @@
-import ./games { Game, game_at_the_dyeworks, game_with_a_hauler, new_game }
+import ./games { Game, game_at_the_dyeworks, game_with_a_hauler, heard_by, new_game }
 
 test "a relic is taken from inside its room, once, and for no paces" {
   var game = game_at_the_dyeworks()
@@ -107,4 +107,57 @@ test "of two relics on one spot, the first alphabetically is taken, whichever wa
   expect game.play("ann", "relics").ends_with("\nDyeworks: lying at 51,23\nKiln: lying at 51,23")
   expect game.play("bob", "take").starts_with("You take up the Dyeworks relic.")
   expect game.play("ann", "take").starts_with("You take up the Kiln relic.")
+}
+
+// Returns what ann hears in the last of those hours.
+fn wait_until(edit game: Game, day: Int, hour: Int) -> List<Text> {
+  game.pass_hours((day - 1) * 24 + hour - 1 - game.world().desert.hour)
+  heard_by(edit game, "ann", (edit now) => now.pass_hours(1))
+}
+
+test "a hauler who is put out keeps the relic, until the hour that they're left off the maps" {
+  var game = game_with_a_hauler()
+  expect wait_until(edit game, 3, 1)
+    .has("Sand pours into the Dyeworks. You scramble out just in time.")
+  _ = wait_until(edit game, 4, 8)
+  expect game.play("ann", "relics").ends_with("\nDyeworks: hauled by ann, at 44,21")
+
+  expect wait_until(edit game, 4, 9).has("ann has left the Dyeworks relic at 44,21.")
+  expect game.play("ann", "relics").ends_with("\nDyeworks: buried at 44,21")
+  expect game.play("ann", "take") fails :relic_buried
+
+  game.join("bob")
+  game.pass_hours(2)
+  expect game.play("bob", "news").count("ann has left the Dyeworks relic") == 1
+}
+
+test "an idle hauler's relic can be taken up again, where the sand is shallow" {
+  var game = game_with_a_hauler()
+  _ = game.play("ann", "e 2")
+  _ = wait_until(edit game, 4, 9)
+  expect game.play("ann", "relics").ends_with("\nDyeworks: lying at 46,21")
+  expect game.play("ann", "take").starts_with("You take up the Dyeworks relic.")
+
+  // Taking it counts as acting, and so does dropping it.
+  game.pass_hours(72)
+  expect game.play("ann", "drop").starts_with("You set down the Dyeworks relic.")
+  game.pass_hours(72)
+  game.join("bob")
+  expect game.play("bob", "look").ends_with("Nearby: ann at 46,21.")
+}
+
+test "a relic that's left inside the Watchtower lies on the surface, and isn't home" {
+  var game = game_with_a_hauler()
+  game.play_all("ann", ["go watchtower", "enter"])
+  game.join("bob")
+  for _ in 0..73 {
+    upwind = game.world().camp().moved(game.world().desert.wind(), -3)
+    game.play_all("bob", ["go {upwind.label()}", "fence"])
+    game.pass_hours(1)
+  }
+
+  expect game.play("ann", "look").starts_with("You are inside the Watchtower.")
+  page = game.play("ann", "relics")
+  expect page.starts_with("0 of the 19") and page.lines().has("Dyeworks: lying at 51,23")
+  expect game.play("ann", "drop") fails :not_hauling
 }

@@ -4,6 +4,7 @@ import ./clues { Place }
 import ./desert { Desert }
 import ./fences { Fence }
 import ./news { News }
+import ./relics { Abandoned }
 import ./view { View }
 import ./world { Lookout, World }
 
@@ -32,7 +33,12 @@ fn announce(edit news: News, hour: Size, discoveries: [Discovery]) {
 }
 
 // Returns the world an hour later, and tells what happened in it.
-pub fn next_hour(now: World, edit news: News, lookouts: [Lookout]) -> World {
+pub fn next_hour(
+  now: World,
+  edit news: News,
+  lookouts: [Lookout],
+  abandoned: [Abandoned],
+) -> World {
   claim result.desert.hour == now.desert.hour + 1 and result.real_city() == now.real_city()
   claim result.desert == now.desert.an_hour_on()
   claim every name, room in result.underground { now.underground.get(name) == room }
@@ -44,6 +50,8 @@ pub fn next_hour(now: World, edit news: News, lookouts: [Lookout]) -> World {
   var next = now.an_hour_on()
   report_hour(edit news, now.view(), next.view())
   survey(edit next, edit news, lookouts)
+  next.abandon_relics(abandoned)
+  report_abandoned(edit news, next.desert.hour, abandoned)
   next
 }
 
@@ -79,4 +87,10 @@ pub fn report_hour(edit news: News, before: View, after: View) {
 fn has_finished(fence: Fence, desert: Desert) -> Bool {
   wind = desert.wind()
   fence.catches(wind) and fence.wake(wind).all(spot => desert.sand.depth(spot) == 0)
+}
+
+pub fn report_abandoned(edit news: News, hour: Size, abandoned: [Abandoned]) {
+  for Abandoned { relic, hauler, spot } in abandoned {
+    news.announce(hour, "{hauler} has left the {relic.title()} relic at {spot.label()}.")
+  }
 }

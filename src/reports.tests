@@ -1,17 +1,9 @@
 import sha256
 import ./buildings { Building }
 import ./explorers { Name }
-import ./games { Game, new_game }
+import ./games { Game, heard_by, new_game }
 import ./grid
 import ./protocol
-import ./refusal { Refusal }
-
-// The news that someone hears while something happens.
-fn heard_by(edit game: Game, name: Name, event: fn(edit Game) fails Refusal) -> List<Text> {
-  bookmark = game.state.news.end_for(name)
-  event(edit game)
-  game.state.news.since(name, bookmark).map(item => item.text)
-}
 
 fn is_tower_open(game: Game) -> Bool {
   game.world().desert.sand.depth(game.city.door(:watchtower)) <= 5

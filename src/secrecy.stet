@@ -11,6 +11,7 @@ import ./news { News }
 import ./protocol { Action, Goal, Query }
 import ./queries
 import ./refusal { Refusal }
+import ./relics { Abandoned }
 import ./reports
 import ./state { Explorers, State }
 import ./world { Lookout, show_the_same, World }
@@ -87,6 +88,7 @@ pub fn hours_keep_the_secret(edit one: State, edit other: State) fails nothing {
     edit news,
     edit other_news,
     state.lookouts(one.explorers),
+    state.abandoned_relics(one.explorers, one.world().relics, one.world().desert.hour + 1),
   )
 
   one.pass_hour()

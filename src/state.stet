@@ -6,12 +6,13 @@ import ./explorers { Explorer, Name }
 import ./grid { Spot }
 import ./news { News }
 import ./refusal { Refusal }
+import ./relics { Abandoned, Relics }
 import ./reports
 import ./world { Lookout, World }
 
 const max_explorers = 10_000
 
-// An explorer who has done nothing for longer than this is left off the maps.
+// An explorer who has done nothing for longer than this is left off the maps, and drops any relic.
 const active_hours = 72
 
 // The World is a table's only row, so that a change which leaves it alone doesn't write it.
@@ -120,7 +121,9 @@ pub fn State.pass_hour(edit self) {
   claim if (old self).is_valid() { @is_valid() }
   claim @world().desert == (old self).world().desert.an_hour_on()
 
-  next = reports.next_hour(@world(), edit @news, lookouts(@explorers))
+  now = @world()
+  abandoned = abandoned_relics(@explorers, now.relics, now.desert.hour + 1)
+  next = reports.next_hour(now, edit @news, lookouts(@explorers), abandoned)
   @save_world(next)
 }
 
@@ -152,6 +155,16 @@ pub fn lookouts(everyone: Explorers) -> List<Lookout> {
   }
 
   watching
+}
+
+// The relics whose haulers are left off the maps in this hour.
+pub fn abandoned_relics(everyone: Explorers, held: Relics, hour: Size) -> List<Abandoned> {
+  relics.all.filter_map(relic => {
+    :hauled(name) = held.whereabouts(relic) else return none
+    explorer = hauler(everyone, name)
+    if explorer.acted_at >= first_active_hour(hour) { return none }
+    Abandoned { relic, hauler: name, spot: explorer.spot }
+  })
 }
 
 // ## Explorers
@@ -187,9 +200,13 @@ pub fn hauler(everyone: Explorers, name: Name) -> Explorer {
   everyone.get(name) else panic("only an explorer can haul a relic")
 }
 
+// Whoever last acted before this is idle.
+fn first_active_hour(now: Size) -> Int { now - active_hours }
+
 // The most recently active come first.
 pub fn State.active_explorers(self, hour: Size) -> List<(Name, Spot)> {
-  recent = @explorers.all_by(it => it.acted_at).from((hour - active_hours, 0)).reversed().to_list()
+  recent =
+    @explorers.all_by(it => it.acted_at).from((first_active_hour(hour), 0)).reversed().to_list()
   recent.map(((name, explorer)) => (name, explorer.spot))
 }
 

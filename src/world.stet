@@ -13,7 +13,7 @@ import ./explorers { Name }
 import ./fences { Fence }
 import ./grid { Spot }
 import ./refusal { Refusal }
-import ./relics { Relic, Relics }
+import ./relics { Abandoned, Relic, Relics }
 import ./truth
 import ./view { View }
 
@@ -190,6 +190,8 @@ pub fn World.drop_relic(edit self, name: Name, spot: Spot) -> Relic {
   if @underground.get(name) is some(room) { return @relics.bring_home(name, room) }
   @relics.set_down(name, spot)
 }
+
+pub fn World.abandon_relics(edit self, abandoned: [Abandoned]) { @relics.abandon(abandoned) }
 
 // ## Looking around
 

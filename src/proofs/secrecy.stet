@@ -156,6 +156,7 @@ fn next_hour_in_both(
   edit news: News,
   edit other_news: News,
   lookouts: [Lookout],
+  abandoned: [Abandoned],
 ) -> (World, World) {
   proved require world.look_alike(one, other) and identical(news, other_news)
   proved require if one.an_hour_on() returns later and other.an_hour_on() returns other_later {
@@ -169,11 +170,15 @@ fn next_hour_in_both(
   reports.report_hour(edit first_news, one.view(), first.view())
   reports.report_hour(edit second_news, other.view(), second.view())
   survey_in_both(edit first, edit second, edit first_news, edit second_news, lookouts)
+  first.abandon_relics(abandoned)
+  second.abandon_relics(abandoned)
+  reports.report_abandoned(edit first_news, first.desert.hour, abandoned)
+  reports.report_abandoned(edit second_news, second.desert.hour, abandoned)
 
-  next = reports.next_hour(one, edit news, lookouts)
+  next = reports.next_hour(one, edit news, lookouts, abandoned)
   prove identical(next, first)
   prove identical(news, first_news)
-  other_next = reports.next_hour(other, edit other_news, lookouts)
+  other_next = reports.next_hour(other, edit other_news, lookouts, abandoned)
   prove identical(other_next, second)
   prove identical(other_news, second_news)
   (next, other_next)
