@@ -7,6 +7,7 @@ import ./news { News }
 import ./relics { Abandoned }
 import ./view { View }
 import ./world { Lookout, World }
+import ./buildings { Building }
 
 // Puts what the lookouts can see in the atlas, and tells everyone what's new.
 pub fn survey(edit world: World, edit news: News, lookouts: [Lookout]) {
@@ -58,11 +59,11 @@ pub fn next_hour(
 pub fn report_hour(edit news: News, before: View, after: View) {
   hour = after.desert.hour
 
-  // Once a room has been copied, its coming and going would only be noise.
+  // Once a room has been copied and its relic taken, its coming and going would only be noise.
   for building, find in before.atlas.finds {
     was_open = building.is_open_under(before.desert.sand.depth(find.door))
     is_open = building.is_open_under(after.desert.sand.depth(find.door))
-    if is_open == was_open or after.count_uncopied(building) == 0 { continue }
+    if is_open == was_open or not is_worth_a_visit(after, building) { continue }
     news.announce(
       hour,
       "The {building.entrance} of the {building.title()} is {if is_open { "open" } else { "buried" }} again.",
@@ -82,6 +83,10 @@ pub fn report_hour(edit news: News, before: View, after: View) {
       news.tell(fence.owner, hour, "Your fence at {fence.spot.label()} has swept its ground bare.")
     }
   }
+}
+
+fn is_worth_a_visit(view: View, room: Building) -> Bool {
+  view.count_uncopied(room) > 0 or view.relics.left_in(room) is not none
 }
 
 fn has_finished(fence: Fence, desert: Desert) -> Bool {

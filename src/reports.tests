@@ -1,7 +1,7 @@
 import sha256
 import ./buildings { Building }
 import ./explorers { Name }
-import ./games { Game, heard_by, new_game }
+import ./games { Game, game_at_the_dyeworks, heard_by, new_game }
 import ./grid
 import ./protocol
 
@@ -32,6 +32,25 @@ test "everyone hears in the hour that a room is buried or opens again, until it 
   }
 
   expect changes >= 2
+}
+
+test "everyone hears once that a room is buried or open, while it has its relic or walls to copy" {
+  var game = game_at_the_dyeworks()
+  (is_copied, is_taken) = (each(false, true), each(false, true))
+  _ = game.play("ann", "enter")
+  if is_copied { _ = game.play("ann", "copy") }
+  if is_taken { _ = game.play("ann", "take") }
+
+  game.join("bo")
+  heard = heard_by(edit game, "bo", (edit now) => {
+    now.pass_hours(42)
+    upwind = now.city.door(:dyeworks).moved(now.world().desert.wind(), -2)
+    now.play_all("bo", ["go {upwind.label()}", "fence"])
+    now.pass_hours(8)
+  })
+
+  changes = heard.filter_map(item => item.strip_prefix("The courtyard of the Dyeworks is "))
+  expect changes.join(" ") == if is_copied and is_taken { "" } else { "buried again. open again." }
 }
 
 test "each find is told once, at its real door, and the last is followed once by the end" {
