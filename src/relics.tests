@@ -161,3 +161,51 @@ test "a relic that's left inside the Watchtower lies on the surface, and isn't h
   expect page.starts_with("0 of the 19") and page.lines().has("Dyeworks: lying at 51,23")
   expect game.play("ann", "drop") fails :not_hauling
 }
+
+// Bo plants a fence upwind of the spot, if he can get there, and some hours pass.
+fn dig(edit game: Game, spot: Spot) {
+  upwind = spot.moved(game.world().desert.wind(), -2)
+  if game.play("bo", "go {upwind.label()}").starts_with("You walk") { _ = game.play("bo", "fence") }
+  game.pass_hours(3)
+  expect game.world().desert.day() < 200
+}
+
+fn travel_and_enter(edit game: Game, building: Building) {
+  door = game.city.door(building)
+  while not game.play("ann", "go {building.name}").starts_with("You walk") {
+    dig(edit game, game.state.explorer("ann").spot.next_toward(door))
+  }
+
+  while game.world().desert.sand.depth(door) > building.clearance { dig(edit game, door) }
+  _ = game.play("ann", "enter")
+}
+
+test "with fences, all 19 relics can be brought home, and everyone hears that once" {
+  set_time_limit(120s)
+  var game = new_game(each(1, 2))
+  while not game.world().atlas.is_complete() { game.follow_the_atlas("bo") }
+
+  for count, relic in all {
+    expect game.play("bo", "relics").starts_with("{count} of the 19 relics are home.\n")
+    travel_and_enter(edit game, relic)
+    expect game.play("ann", "look").contains("Its relic is here: ")
+    _ = game.play("ann", "take")
+    travel_and_enter(edit game, :watchtower)
+
+    var expected: List<Text> = ["ann has brought the {relic.title()} relic home."]
+    if count == 18 { expected.push("Every relic is home.") }
+    expect heard_by(edit game, "bo", (edit now) => now.play_all("ann", ["drop"])) == expected
+  }
+
+  expect game.play("ann", "drop") fails :not_hauling
+  later = heard_by(edit game, "bo", (edit now) => {
+    now.play_all("ann", ["leave", "e"])
+    now.join("cy")
+    now.pass_hours(80)
+  })
+
+  expect later.all(item => not item.contains("relic"))
+  page = game.play("bo", "relics")
+  expect page.starts_with("19 of the 19 relics are home.\nArchive: home, brought by ann\n")
+  expect page.count(": home, brought by ann") == 19 and page.lines()[1..].is_sorted()
+}
