@@ -370,3 +370,67 @@ test "a key is never saved or logged" {
     expect key.size == 32 and count_writes_containing(key) == 0 and not since.was_logged(key)
   })
 }
+
+// Leaves ann inside the Dyeworks on Day 1 at 08:00, and returns the line that signs her in again.
+fn enter_the_dyeworks() -> Text {
+  resume = join("ann")
+  _ = send("ann", "go 45 20\nfence\ngo 48 20\nfence\ngo 44 21")
+  while not send("ann", "look").contains("Day 1, 08:00") { wait(2s) }
+  _ = send("ann", "enter")
+  resume
+}
+
+test "a relic stays where it was after a power failure" {
+  with_server(() => {
+    resume = enter_the_dyeworks()
+    _ = join("bob")
+    (by_ann, by_bob, count, place) = each(
+      ("take\ns 2\ne 7\nenter\ndrop", "look", 1, "home, brought by ann"),
+      ("take\ne 2\ndrop\nn 2", "go 46 21\ntake", 0, "hauled by bob, at 46,21"),
+      ("take\ne 2\ndrop", "look", 0, "lying at 46,21"),
+    )
+    _ = send("ann", by_ann)
+    heard = send("bob", by_bob)
+    expect heard.count("* ann has brought the Dyeworks relic home.\n") == count
+
+    power_loss()
+    start([])
+    _ = send("later", resume)
+    expect send("later", "relics") == "{count} of the 19 relics are home.\nDyeworks: {place}\n\n"
+  })
+}
+
+test "of those who take one relic at once, from its room or the ground, one gets it" {
+  with_server(() => {
+    _ = enter_the_dyeworks()
+    is_dropped = each(false, true)
+    if is_dropped { _ = send("ann", "take\nleave\ndrop") }
+    names = ["ann", "bo", "cy"]
+    for name in names[1..] {
+      _ = join(name)
+      _ = send(name, if is_dropped { "go dyeworks" } else { "go dyeworks\nenter" })
+    }
+
+    replies = simulate(only: [], () => tasks.map(names, name => send(name, "take")))
+    expect replies.count(reply => reply.starts_with("! ")) == 2
+    winner = replies.find_where(reply => reply.starts_with("You take up the Dyeworks relic."))
+      else panic("nobody got it")
+    expect send("ann", "relics").contains("Dyeworks: hauled by {names[winner]}, at 44,21\n")
+  })
+}
+
+test "whatever fails, a relic is either home and in the news, or still hauled and in no news" {
+  with_server(() => {
+    resume = enter_the_dyeworks()
+    _ = join("bo")
+    _ = send("ann", "take\ngo watchtower\nenter")
+    heard = simulate(() => send("ann", "drop") + receive("bo"))
+
+    _ = send("later", resume)
+    is_home = send("later", "news").contains("ann has brought the Dyeworks relic home.")
+    place = if is_home { "home, brought by ann" } else { "hauled by ann, at 51,23" }
+    expect send("later", "relics").contains("Dyeworks: {place}\n")
+    if heard.contains("relic is home") or heard.contains("has brought") { expect is_home }
+    if heard.contains("it didn't happen") { expect not is_home }
+  })
+}

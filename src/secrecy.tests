@@ -3,7 +3,7 @@
 import random
 import ./buildings { Building }
 import ./city { disguised }
-import ./games { Game, new_game }
+import ./games { Game, game_at_the_dyeworks, new_game }
 import ./news { Bookmark }
 import ./world { with_city }
 
@@ -53,8 +53,11 @@ fn check_every_command(edit game: Game, target: Building, edit rng: random.Rng) 
     "pull",
     "pull {door}",
     "copy",
+    "take",
     "enter",
     "look",
+    "relics",
+    "drop",
     "atlas",
     "atlas {target.name}",
     "wait",
@@ -89,4 +92,16 @@ test "nobody can tell a city from its twin, while a building is buried, dug out,
 
   game.pass_hours(48)
   check_every_command(edit game, target, edit rng)
+}
+
+test "a hauler can't tell a city from its twin, even by the cost of a step on an uncharted street" {
+  var game = game_at_the_dyeworks(), rng = random.new(0)
+  for line in ["enter", "take", "relics", "drop"] { check_turn(edit game, line, edit rng) }
+
+  way = each(["s 2", "e 15"], ["n 15", "e 15"], ["s 15", "w 15"], ["go 51 23", "n 15"])
+  for line in way { check_turn(edit game, line, edit rng) }
+  for line in ["drop", "n", "map", "relics", "s", "take"] { check_turn(edit game, line, edit rng) }
+
+  game.pass_hours(72)
+  for line in ["wait", "relics", "take"] { check_turn(edit game, line, edit rng) }
 }
