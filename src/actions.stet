@@ -9,6 +9,7 @@ import ./news { News }
 import ./protocol { Action, Goal }
 import ./queries
 import ./refusal { Refusal }
+import ./relics { Relic, Whereabouts }
 import ./reports
 import ./sand { Sand }
 import ./state { save_turn, State }
@@ -51,12 +52,38 @@ pub fn run(edit state: State, name: Name, action: Action) -> Text {
     (other == name and action is :go(_) | :leave) or state.world().underground.has(other)
   }
 
+  // **A relic only changes spots as its hauler walks, and never onto more than 3 feet of sand.**
+  claim if (old state).is_valid() {
+    every relic: Relic {
+      state.relic_spot(relic) == (old state).relic_spot(relic)
+        or (action is :go(_)
+          and before.relics.whereabouts(relic) == :hauled(name)
+          and before.desert.sand.depth(state.explorer(name).spot) <= 3)
+    }
+  }
+
+  // Only `take` and `drop` make a relic change hands, and only the explorer's own.
+  claim every relic: Relic {
+    is_own_doing(
+      before.relics.whereabouts(relic),
+      state.world().relics.whereabouts(relic),
+      name,
+      action,
+    )
+  }
+
   var world = state.world(), explorer = state.explorer(name)
   explorer.act_at(world.desert.hour)
   reply = perform(edit world, edit state.news, name, edit explorer, action)
   save_turn(edit state.explorers, name, explorer)
   state.save_world(world)
   with_look(state, name, action, reply)
+}
+
+spec fn is_own_doing(was: Whereabouts, now: Whereabouts, name: Name, action: Action) -> Bool {
+  now == was
+    or (action is :take_relic and was is :in_room | :dropped(_) and now == :hauled(name))
+    or (action is :drop_relic and was == :hauled(name) and now is :dropped(_) | :home(_))
 }
 
 pub fn with_look(state: State, name: Name, action: Action, take reply: Text) -> Text {
@@ -71,6 +98,10 @@ pub fn perform(
   action: Action,
 ) -> Text {
   claim world.real_city() == old world.real_city()
+  claim if action is :go(goal) {
+    fails == (goal is :building(building) and not (old world).atlas.finds.has(building))
+  }
+
   claim if action is not :fence | :pull(_) { world.desert == old world.desert }
   claim every fence in old world.desert.fences {
     fence.owner == name or world.desert.fences.has(fence)

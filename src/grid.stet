@@ -67,6 +67,10 @@ pub fn Spot.paces_to(self, other: Spot) -> Size {
 
 // The next spot on the route that everyone takes to a goal.
 pub fn Spot.next_toward(self, goal: Spot) -> Spot {
+  claim if self != goal {
+    @paces_to(result) == 1 and result.paces_to(goal) == @paces_to(goal) - 1
+  }
+
   way = @offset_to(goal)
   if way.east.abs() > way.south.abs() {
     @moved(:east, way.east.sign())

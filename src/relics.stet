@@ -20,6 +20,15 @@ pub type Whereabouts = in_room | hauled(Name) | dropped(Spot) | home(Name)
 
 // A relic that has never been moved is in its room.
 pub type Relics { moved: Map<Relic, Whereabouts> = Map() }
+  // An explorer hauls one relic at most.
+  // allow(slow-guard): there are only 19 relics
+  claim every relic, place in @moved {
+    every other, other_place in @moved {
+      if place is :hauled(_) and place == other_place { relic == other }
+    }
+  }
+  // **A relic that's home stays home.**
+  claim every method { @keeps_home(old self) }
 
 pub Relics is store.Row
 
@@ -38,6 +47,27 @@ fn Relics.first_at(self, place: Whereabouts) -> Relic? {
 pub fn Relics.count_home(self) -> Size { all.count(relic => @whereabouts(relic) is :home(_)) }
 
 pub fn Relics.are_all_home(self) -> Bool { @count_home() == all.size }
+
+pub fn Relics.keeps_home(self, earlier: Relics) -> Bool {
+  claim result == every relic: Relic {
+    if earlier.whereabouts(relic) is :home(_) { @whereabouts(relic) == earlier.whereabouts(relic) }
+  }
+
+  earlier.moved.all((relic, place) => place is not :home(_) or @whereabouts(relic) == place)
+}
+
+// One relic went from one place to another, and no other moved.
+pub spec fn Relics.moved_just(
+  self,
+  earlier: Relics,
+  relic: Relic,
+  from: Whereabouts,
+  to: Whereabouts,
+) -> Bool {
+  earlier.whereabouts(relic) == from and every other: Relic {
+    @whereabouts(other) == if other == relic { to } else { earlier.whereabouts(other) }
+  }
+}
 
 // The room's own relic, if it's still there.
 pub fn Relics.left_in(self, room: Building) -> Relic? {
@@ -83,8 +113,23 @@ pub data Abandoned { relic: Relic, hauler: Name, spot: Spot }
 
 pub fn Relics.abandon(edit self, abandoned: [Abandoned]) {
   require abandoned.all(left => @whereabouts(left.relic) == :hauled(left.hauler))
+  claim @dropped_just(old self, abandoned)
 
   for left in abandoned { @moved[left.relic] = :dropped(left.spot) }
+}
+
+// These relics lie where they were left, and no other moved.
+pub spec fn Relics.dropped_just(self, earlier: Relics, abandoned: [Abandoned]) -> Bool {
+  opaque
+  every relic: Relic {
+    if any left in abandoned { left.relic == relic } {
+      any left in abandoned {
+        left.relic == relic and @whereabouts(relic) == :dropped(left.spot)
+      }
+    } else {
+      @whereabouts(relic) == earlier.whereabouts(relic)
+    }
+  }
 }
 
 expect all.size == 19 and all.map(relic => relic.title()).is_sorted()

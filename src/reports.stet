@@ -42,6 +42,7 @@ pub fn next_hour(
 ) -> World {
   claim result.desert.hour == now.desert.hour + 1 and result.real_city() == now.real_city()
   claim result.desert == now.desert.an_hour_on()
+  claim result.relics.dropped_just(now.relics, abandoned)
   claim every name, room in result.underground { now.underground.get(name) == room }
   claim every name, room in now.underground {
     result.underground.has(name)
@@ -51,8 +52,8 @@ pub fn next_hour(
   var next = now.an_hour_on()
   report_hour(edit news, now.view(), next.view())
   survey(edit next, edit news, lookouts)
-  next.abandon_relics(abandoned)
-  report_abandoned(edit news, next.desert.hour, abandoned)
+  prove identical(next.relics, now.relics)
+  abandon_relics(edit next, edit news, abandoned)
   next
 }
 
@@ -94,7 +95,16 @@ fn has_finished(fence: Fence, desert: Desert) -> Bool {
   fence.catches(wind) and fence.wake(wind).all(spot => desert.sand.depth(spot) == 0)
 }
 
-pub fn report_abandoned(edit news: News, hour: Size, abandoned: [Abandoned]) {
+// Drops the idle haulers' relics, and tells everyone.
+pub fn abandon_relics(edit world: World, edit news: News, abandoned: [Abandoned]) {
+  claim world.relics.dropped_just(old world.relics, abandoned)
+  claim identical(world.underground, old world.underground)
+
+  report_abandoned(edit news, world.desert.hour, abandoned)
+  world.abandon_relics(abandoned)
+}
+
+fn report_abandoned(edit news: News, hour: Size, abandoned: [Abandoned]) {
   for Abandoned { relic, hauler, spot } in abandoned {
     news.announce(hour, "{hauler} has left the {relic.title()} relic at {spot.label()}.")
   }

@@ -6,7 +6,7 @@ import ./explorers { Explorer, Name }
 import ./grid { Spot }
 import ./news { News }
 import ./refusal { Refusal }
-import ./relics { Abandoned, Relics }
+import ./relics { Abandoned, Relic, Relics }
 import ./reports
 import ./world { Lookout, World }
 
@@ -60,8 +60,17 @@ pub State is saved_state.Stored {
     keeps_atlas = tx.keeps_rule("a discovery is never erased", atlas_is_kept)
     proved require keeps_atlas
 
+    home_is_kept = after.worlds.all_changes(before.worlds, (_, earlier, later) => {
+      was = earlier else return true
+      later is some(now) and now.relics.keeps_home(was.relics)
+    })
+
+    keeps_home = tx.keeps_rule("a relic that's home stays home", home_is_kept)
+    proved require keeps_home
+
     if not tx.skips_proof {
       proved require if before.is_valid() { after.is_valid() }
+      proved require if before.has_every_hauler() { after.has_every_hauler() }
     }
   }
 }
@@ -74,7 +83,28 @@ pub spec fn State.is_valid(self) -> Bool {
   }
 }
 
-pub proof fn new_state_is_valid() { claim State {}.is_valid() }
+// **No relic is lost** in the hands of somebody who isn't there.
+pub spec fn State.has_every_hauler(self) -> Bool {
+  current = @saved_world() else return true
+  every relic: Relic {
+    if current.relics.whereabouts(relic) is :hauled(name) { @explorers.row(name) is not none }
+  }
+}
+
+pub proof fn new_state_is_valid() {
+  claim State {}.is_valid()
+  claim State {}.has_every_hauler()
+}
+
+pub spec fn State.relic_spot(self, relic: Relic) -> Spot? {
+  current = @saved_world() else return none
+  match current.relics.whereabouts(relic) {
+    :in_room => current.real_city().door(relic)
+    :hauled(name) => @explorers.row(name)?.spot
+    :dropped(spot) => spot
+    :home(_) => current.real_city().door(:watchtower)
+  }
+}
 
 // ## The world
 
@@ -121,6 +151,19 @@ pub fn State.pass_hour(edit self) {
   claim if (old self).is_valid() { @is_valid() }
   claim @world().desert == (old self).world().desert.an_hour_on()
 
+  // **An hour moves no relic to another spot.** It drops just those whose haulers have gone idle.
+  claim every relic: Relic { @relic_spot(relic) == (old self).relic_spot(relic) }
+  claim every relic: Relic {
+    was = (old self).world().relics.whereabouts(relic)
+    if was is :hauled(name)
+        and @explorers.row(name) is some(idler)
+        and @world().desert.hour - idler.acted_at > 72 {
+      @world().relics.whereabouts(relic) == :dropped(idler.spot)
+    } else {
+      @world().relics.whereabouts(relic) == was
+    }
+  }
+
   now = @world()
   abandoned = abandoned_relics(@explorers, now.relics, now.desert.hour + 1)
   next = reports.next_hour(now, edit @news, lookouts(@explorers), abandoned)
@@ -159,6 +202,21 @@ pub fn lookouts(everyone: Explorers) -> List<Lookout> {
 
 // The relics whose haulers are left off the maps in this hour.
 pub fn abandoned_relics(everyone: Explorers, held: Relics, hour: Size) -> List<Abandoned> {
+  claim every left in result {
+    held.whereabouts(left.relic) == :hauled(left.hauler)
+      and everyone.row(left.hauler) is some(idler)
+      and idler.spot == left.spot
+      and hour - idler.acted_at > 72
+  }
+
+  claim every relic: Relic {
+    if held.whereabouts(relic) is :hauled(name)
+        and everyone.row(name) is some(idler)
+        and hour - idler.acted_at > 72 {
+      any left in result { left.relic == relic }
+    }
+  }
+
   relics.all.filter_map(relic => {
     :hauled(name) = held.whereabouts(relic) else return none
     explorer = hauler(everyone, name)
@@ -173,6 +231,12 @@ pub fn State.join(edit self, name: Name, key_hash: [u8; 32]) {
   // A newcomer spoils no forecast, and turns nobody out.
   claim @world().desert == (old self).world().desert
   claim @world().underground == (old self).world().underground
+
+  // Nor do they move a relic.
+  claim @world().relics == (old self).world().relics
+  claim if (old self).has_every_hauler() {
+    every relic: Relic { @relic_spot(relic) == (old self).relic_spot(relic) }
+  }
 
   if @explorers.has(name) { fail Refusal.name_taken }
   if @explorers.size() >= max_explorers { fail Refusal.camp_full }

@@ -1,6 +1,7 @@
 // These tests break the rules in `State.rules` on purpose, which the game never does.
 
 import sha256
+import ./games { game_with_a_hauler }
 
 fn broken_rule(before: State, make_edit: fn(edit State)) -> Text? {
   var after = copy before, tx = saved_state.fake_tx("", Moment.epoch())
@@ -28,6 +29,15 @@ test "a world can't be swapped for another, or for itself before a discovery" {
   expect broken_rule(state, draft => draft.save_world(World(2)))
     == "the total of sand never changes"
   expect broken_rule(state, draft => draft.worlds.clear()) is not none
+}
+
+test "a world can't be swapped for itself before a relic came home" {
+  var game = game_with_a_hauler()
+  game.play_all("ann", ["go watchtower", "enter"])
+  earlier = game.world()
+  _ = game.play("ann", "drop")
+  expect broken_rule(game.state, draft => draft.save_world(earlier))
+    == "a relic that's home stays home"
 }
 
 test "a second start keeps the first one's city, whatever its seed" {

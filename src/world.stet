@@ -34,10 +34,16 @@ pub type World {
   claim every _, building in @underground {
     @desert.sand.depth(@city.door(building)) <= building.clearance
   }
+  // No relic has left a building that's still to be found.
+  claim every relic in relics.all {
+    @atlas.finds.has(relic) or @relics.whereabouts(relic) is :in_room
+  }
   // **Sand is only moved.**
   claim every method { @desert.sand.total() == old @desert.sand.total() }
   // **A discovery is never erased,** and the city never changes under it.
   claim every method { @atlas.keeps(old @atlas) and @city == old @city }
+  // **A relic that's home stays home.**
+  claim every method { @relics.keeps_home(old @relics) }
 
 pub World is store.Row
 
@@ -103,6 +109,8 @@ pub fn World.pass_hour(edit self) {
 }
 
 pub fn World.an_hour_on(self) -> World {
+  claim identical(result.relics, @relics)
+
   var later = copy self
   later.pass_hour()
   later
@@ -182,11 +190,42 @@ fn World.uncopied_in(self, room: Building) -> List<Clue> {
 // ## Relics
 
 pub fn World.take_relic(edit self, name: Name, spot: Spot) -> Relic {
+  // Empty hands can always take a relic that's in reach, and no other.
+  claim succeeds
+    == (every relic: Relic { (old @relics).whereabouts(relic) != :hauled(name) }
+      and any relic: Relic { (old self).is_in_reach(relic, name, spot) })
+  claim if succeeds {
+    (old self).is_in_reach(result, name, spot)
+      and @relics.moved_just(old @relics, result, (old @relics).whereabouts(result), :hauled(name))
+  }
+
   if @underground.get(name) is some(room) { return @relics.take_from_room(name, room) }
   @relics.take_from_ground(name, spot, @desert.sand)
 }
 
+spec fn World.is_in_reach(self, relic: Relic, name: Name, spot: Spot) -> Bool {
+  if @underground.get(name) is some(room) {
+    relic == room and @relics.whereabouts(relic) is :in_room
+  } else {
+    @relics.whereabouts(relic) == :dropped(spot) and @desert.sand.depth(spot) <= 3
+  }
+}
+
 pub fn World.drop_relic(edit self, name: Name, spot: Spot) -> Relic {
+  // A hauler can always set their relic down outside, or bring it home inside the Watchtower.
+  spec is_outside = not (old @underground).has(name)
+  claim succeeds
+    == (any relic: Relic { (old @relics).whereabouts(relic) == :hauled(name) }
+      and (is_outside or @underground.get(name) == :watchtower))
+  claim if succeeds {
+    @relics.moved_just(
+      old @relics,
+      result,
+      :hauled(name),
+      if is_outside { :dropped(spot) } else { :home(name) },
+    )
+  }
+
   if @underground.get(name) is some(room) { return @relics.bring_home(name, room) }
   @relics.set_down(name, spot)
 }

@@ -150,6 +150,20 @@ fn survey_in_both(
   reports.survey(edit other, edit other_news, lookouts)
 }
 
+fn abandon_in_both(
+  edit one: World,
+  edit other: World,
+  edit news: News,
+  edit other_news: News,
+  abandoned: [Abandoned],
+) {
+  proved require world.look_alike(one, other) and identical(news, other_news)
+  claim world.look_alike(one, other) and identical(news, other_news)
+
+  reports.abandon_relics(edit one, edit news, abandoned)
+  reports.abandon_relics(edit other, edit other_news, abandoned)
+}
+
 fn next_hour_in_both(
   one: World,
   other: World,
@@ -170,10 +184,7 @@ fn next_hour_in_both(
   reports.report_hour(edit first_news, one.view(), first.view())
   reports.report_hour(edit second_news, other.view(), second.view())
   survey_in_both(edit first, edit second, edit first_news, edit second_news, lookouts)
-  first.abandon_relics(abandoned)
-  second.abandon_relics(abandoned)
-  reports.report_abandoned(edit first_news, first.desert.hour, abandoned)
-  reports.report_abandoned(edit second_news, second.desert.hour, abandoned)
+  abandon_in_both(edit first, edit second, edit first_news, edit second_news, abandoned)
 
   next = reports.next_hour(one, edit news, lookouts, abandoned)
   prove identical(next, first)
