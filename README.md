@@ -2,7 +2,8 @@
 
 A cooperative game, played over TCP with any line-by-line client. Twenty buildings lie under
 migrating dunes. Plant fences so that the wind digs for you, copy the inscriptions in the rooms that
-it opens, and piece the street plan together in a shared atlas before the sand returns.
+it opens, and piece the street plan together in a shared atlas before the sand returns. Then haul the
+city's 19 relics home across the dunes.
 
 ## Running it
 
@@ -42,6 +43,30 @@ If you lose it, join under another name.
 A reply ends with an empty line. A refusal begins with `!`, and news, which comes between replies,
 with `*`.
 
+## Relics
+
+Every building but the Watchtower holds one relic. `take` it inside its room, haul it to the Watchtower,
+and `drop` it inside, where it's home for good. From inside the Dyeworks, while the way is still clear:
+
+    take
+    s 2
+    e 7
+    enter
+    drop
+
+You haul one relic at a time. A step costs 1 pace onto a charted street, and 3 onto any other spot. `go`
+doesn't look for streets, so this walk costs 9 paces, where `go watchtower` would cut across for 23.
+
+A hauler stops before any spot with more than 3 feet of sand, even an open entrance. Go round, or plant
+a fence just upwind: it cuts a pass through the dune.
+
+Outside, `drop` sets a relic down, and `look` and `map` mark it with `$`. Anyone can `take` it there,
+except while more than 3 feet of sand buries it. A hauler who does nothing but read for more than 72
+hours of the game drops theirs too. `relics` says where each found building's relic is.
+
+A game that was saved before there were relics has each one in its room. Once this version has saved
+it, an older one can't open it.
+
 ## What's proved
 
 - **Sand is only moved.** No change that the server saves alters its total.
@@ -67,6 +92,16 @@ with `*`.
   counts for each unfound building that a copied inscription places, unless both are 0. Its pictures,
   its other sentences and the number of possible sites that it gives are only tested.
 - Planting or pulling a fence never takes down somebody else's.
+- **No relic is lost or doubled.** Each is in its room, in the hands of an explorer who has joined and
+  hauls no other, on one spot, or home. One that's home stays home, which is also checked before every
+  save. No relic leaves a building that hasn't been found.
+- **A relic only changes spots when its hauler walks, and never ends a move on more than 3 feet of
+  sand.** No join, hour or other command moves it. It only changes hands by an explorer's own `take` or
+  `drop`, or because its hauler has been idle for more than 72 hours, which always drops it at their spot.
+- The code that walks a hauler takes the usual route one spot at a time, steps on nothing deeper than
+  3 feet, charges 1 or 3 paces a step, and only stops short when it has to. The code behind `take` and
+  `drop` allows just what's described above. That the commands hand it the right atlas and paces, which
+  of several relics is taken, and what's said about relics are only tested.
 
 The proofs about commands start once a line has been read as one, and end with the reply's text. So a
 `leave` can still be refused for coming too fast, or fail to be saved. Reading lines, signing in with a
@@ -76,5 +111,6 @@ the dunes and winds, which come from the same seed as the city.
 
 The rest is only tested. That includes that fences bare the ground and the sand returns, that no
 explorer overlooks what's in sight, who gets the credit, that following the atlas finds the whole city,
-what the news says and when, the limits and timeouts, that players can act at the same time, and that
-what was confirmed survives a crash, a power failure or a bad disk.
+that fences let every relic be brought home, what the news says and when, the limits and timeouts, that
+players can act at the same time, and that what was confirmed survives a crash, a power failure or a
+bad disk.

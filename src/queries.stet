@@ -15,6 +15,7 @@ import ./relics { Relic }
 import ./state { State }
 import ./view { View }
 import ./world { sight }
+import ./hauling
 
 const max_names_listed = 8
 const max_news_listed = 20
@@ -24,6 +25,10 @@ const help = """
   The atlas turns inscriptions into likely sites. Plant a fence just upwind of
   one, stay in sight while the wind digs, and get in before the sand returns.
   Paces are never diagonal: 3 east and 2 south make 5.
+  Every building but the Watchtower holds a relic. Haul them home to it, one at
+  a time. A hauler's step costs {hauling.paces_on_street} pace onto a charted street, and {hauling.paces_off_street} elsewhere.
+  More than {relics.max_depth} feet of sand stops a hauler, and buries a dropped relic ($), but a
+  fence can cut a pass through a dune. A hauler who stays idle drops the relic.
   look              the ground around you (an empty line does the same)
   map               the dunes of the whole desert, which wraps around at its edges
   go X Y, go NAME   walk to a spot, or to a building that has been found
