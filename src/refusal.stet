@@ -22,7 +22,7 @@ pub table Refusal  | message: Str {
   hands_full       | "You can only haul one relic at a time."
   relic_gone       | "This room's relic has already been taken."
   home_for_good    | "The Watchtower has no relic of its own, and those that are home stay home."
-  no_relic_here    | "No relic has been dropped here. To take a building's relic, enter it first."
+  no_relic_here    | "No relic lies here. To take a building's relic, enter it first."
   relic_buried     | "What was dropped here is buried. A fence upwind would clear the sand."
   not_hauling      | "You aren't hauling a relic."
   not_home         | "A relic can only be set down outside, or brought home inside the Watchtower."
