@@ -46,8 +46,12 @@ with `*`.
 ## Relics
 
 Every building but the Watchtower holds one relic. `take` it inside its room, haul it to the Watchtower,
-and `drop` it inside, where it's home for good. From inside the Dyeworks, while the way is still clear:
+and `drop` it inside, where it's home for good. In the walkthrough above, a dune lies across the way
+home. So, still in the first minute, plant your other fences at 51,20 and then 48,20. Once all three
+have swept their ground bare, try these:
 
+    go dyeworks
+    enter
     take
     s 2
     e 7
@@ -55,7 +59,7 @@ and `drop` it inside, where it's home for good. From inside the Dyeworks, while 
     drop
 
 You haul one relic at a time. A step costs 1 pace onto a charted street, and 3 onto any other spot. `go`
-doesn't look for streets, so this walk costs 9 paces, where `go watchtower` would cut across for 23.
+doesn't look for streets, so this haul costs 9 paces, where `go watchtower` would cut across for 23.
 
 A hauler stops before any spot with more than 3 feet of sand, even an open entrance. Go round, or plant
 a fence just upwind: it cuts a pass through the dune.

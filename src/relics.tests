@@ -209,3 +209,18 @@ test "with fences, all 19 relics can be brought home, and everyone hears that on
   expect page.starts_with("19 of the 19 relics are home.\nArchive: home, brought by ann\n")
   expect page.count(": home, brought by ann") == 19 and page.lines()[1..].is_sorted()
 }
+
+test "the README's walkthrough brings the Dyeworks relic home for 9 paces" {
+  var game = new_game(1)
+  game.pass_hours(each(0, 6, 11))
+  game.play_all("ann", [
+    "enter", "copy", "go 45 20", "fence", "go 51 20", "fence", "go 48 20", "fence",
+  ])
+  while game.play("ann", "news").count("has swept") < 3 { game.pass_hours(1) }
+
+  expect game.play("ann", "go dyeworks").contains("with 35 paces")
+  game.play_all("ann", ["enter", "take", "s 2"])
+  expect game.play("ann", "e 7").contains("You are at 51,23, with 26 paces")
+  _ = game.play("ann", "enter")
+  expect game.play("ann", "drop").starts_with("The Dyeworks relic is home.")
+}
