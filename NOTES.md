@@ -1,7 +1,11 @@
 # Notes
 
 ## Open questions
-None.
+- Should the last foot of sand count for every building? The ticket asks that it does, but the Archive,
+  Cistern, Forge, Hospice, Jail, Mint, Necropolis, Palace and Temple only show when they're bare. Under
+  1 foot, their real places look empty, and crossing those off would break rule 3. So for these nine it
+  still takes bare ground. To count it for them, they'd have to open, or be found, under 1 foot, and the
+  ticket says to leave that as it is.
 
 ## Rules that must always hold
 1. Sand is only moved. The desert's total never changes.
@@ -17,6 +21,9 @@ None.
 8. Each relic is in exactly one place: its room, one explorer's hands, one spot, or home. None is lost
    or doubled, and one that's home stays home. An explorer hauls one at most.
 9. A relic only changes spots with its hauler's steps, and never onto more than 3 feet of sand.
+10. A site that has been ruled out never comes back, whether the sand returns or the server restarts.
+11. The depth of its sand only rules out ground that an explorer has seen. `map` and `forecast` rule out
+    nothing.
 
 ## Other rules
 - The desert is 64 by 32 spots. Distances and bearings go the shortest way round, and on a tie that's
@@ -42,8 +49,10 @@ None.
 - An open entrance in sight is found. One bare paving stone in sight charts its whole street.
 - An inscription places a building from the room that it's in. It may lack its bearing or its
   distance, but a trail of whole ones leads from the Watchtower to every building.
-- The atlas rules out ground that was seen bare. Every entrance is on a street, so it favors sites on
-  charted streets, but keeps the others.
+- The atlas rules out ground that was seen bare. Ground that was seen under 1 foot, with no open entrance
+  on it, is ruled out for just the buildings that would be open under 1 foot. Only bare ground gets a `.`.
+- A game that was saved before the last foot counted keeps its sites, until somebody sees that ground again.
+- Every entrance is on a street, so the atlas favors sites on charted streets, but keeps the others.
 - `go n`, `go s`, `go e` and `go w`, in either case, do just what `n`, `s`, `e` and `w` do, whatever has
   been found. Any other start of a building's name means the building, as those letters do after `atlas`.
 - An explorer can save up 40 paces. Leaving a room costs none, and walking leaves it first, even
