@@ -14,7 +14,8 @@ pub type Atlas {
   pub readonly finds: Map<Building, Find> = Map(),
   pub readonly clues: List<Clue> = [],
   pub readonly streets: List<Street> = [],
-  pub readonly searched: Set<Spot> = Set(),  // ground that somebody has seen bare
+  pub readonly searched: Set<Spot> = Set(),   // ground that somebody has seen bare
+  pub readonly seen_thin: Set<Spot> = Set(),  // or under 1 foot, with no entrance showing
 }
   // **A discovery is never erased.**
   claim every method { @keeps(old self) }
@@ -28,6 +29,7 @@ pub fn Atlas.keeps(self, earlier: Atlas) -> Bool {
     and earlier.clues.all(clue => @clues.has(clue))
     and earlier.streets.all(street => @streets.has(street))
     and @searched.has_all(earlier.searched)
+    and @seen_thin.has_all(earlier.seen_thin)
 }
 
 // ## Adding to it. Those that return a Bool say whether the discovery is new.
@@ -56,8 +58,16 @@ fn Atlas.add_street(edit self, street: Street) -> Bool {
 
 fn Atlas.add_searched(edit self, spots: [Spot]) { @searched.extend(spots) }
 
+fn Atlas.add_seen_thin(edit self, spots: [Spot]) { @seen_thin.extend(spots) }
+
 // What one explorer sees from one spot.
-pub data Sighting { surveyor: Name, doors: List<Place>, streets: List<Street>, bare: List<Spot> }
+pub data Sighting {
+  surveyor: Name,
+  doors: List<Place>,
+  streets: List<Street>,
+  bare: List<Spot>,
+  thin: List<Spot>,  // under 1 foot of sand, with no entrance showing
+}
 
 pub type Discovery = building(Name, Place) | street(Name, Street)
 
@@ -71,6 +81,7 @@ pub fn Atlas.record(edit self, sightings: [Sighting]) -> List<Discovery> {
 
     discoveries += @record_doors(seen.surveyor, seen.doors)
     @add_searched(seen.bare)
+    @add_seen_thin(seen.thin)
     discoveries += @record_streets(seen.surveyor, seen.streets)
   }
 
@@ -94,6 +105,10 @@ spec fn Atlas.adds_just(self, earlier: Atlas, sightings: [Sighting]) -> Bool {
     and every spot: Spot {
       @searched.has(spot)
         == (earlier.searched.has(spot) or any seen in sightings { seen.bare.has(spot) })
+    }
+    and every spot: Spot {
+      @seen_thin.has(spot)
+        == (earlier.seen_thin.has(spot) or any seen in sightings { seen.thin.has(spot) })
     }
 }
 
@@ -135,11 +150,13 @@ pub fn Atlas.clues_about(self, building: Building) -> List<Clue> {
 }
 
 pub fn Atlas.allows(self, building: Building, spot: Spot) -> Bool {
-  // Until a building is found, a spot is ruled out just when it's been searched, or would make a
-  // copied inscription false.
+  // Until a building is found, a spot is ruled out just when it's been seen under so little sand
+  // that the entrance would have shown, counting 1 foot at most, or would make a copied inscription
+  // false.
+  spec would_have_shown = @searched.has(spot) or (@seen_thin.has(spot) and building.clearance >= 1)
   claim if not @finds.has(building) {
     result
-      == (not @searched.has(spot) and every clue in @clues {
+      == (not would_have_shown and every clue in @clues {
         if clue.subject == building and @finds.get(clue.anchor) is some(anchor) {
           truth.is_true(clue, anchor.door, spot)
         }
@@ -147,7 +164,13 @@ pub fn Atlas.allows(self, building: Building, spot: Spot) -> Bool {
   }
 
   if @finds.get(building) is some(find) { return find.door == spot }
-  not @searched.has(spot) and @clues.all(clue => clue.subject != building or @fits(clue, spot))
+  not @was_seen_without(building, spot)
+    and @clues.all(clue => clue.subject != building or @fits(clue, spot))
+}
+
+// The last foot of sand still hides some entrances, so it says nothing about those buildings.
+pub fn Atlas.was_seen_without(self, building: Building, spot: Spot) -> Bool {
+  @searched.has(spot) or (building.is_open_under(1) and @seen_thin.has(spot))
 }
 
 fn Atlas.fits(self, clue: Clue, spot: Spot) -> Bool {

@@ -1,4 +1,4 @@
-import ./games { new_game }
+import ./games { Game, game_with_a_fence_at, new_game }
 
 test "a building's page marks each of its possible sites" {
   var game = new_game(1)
@@ -106,4 +106,74 @@ test "the atlas's own map has each find, street and searched spot where it reall
       expect mark == if known.searched.has(spot) { "." } else { " " }
     }
   }
+}
+
+// ## The last foot of sand
+
+fn Game.depth(self, spot: Spot) -> Size { @world().desert.sand.depth(spot) }
+
+fn Game.has_dyeworks_sites(edit self, count: Int) -> Bool {
+  @play("ann", "atlas dyeworks").contains("\nDyeworks: {count} possible sites, try ")
+}
+
+test "a site is crossed off under 1 foot of sand, and not under 2" {
+  var game = game_with_a_fence_at("46,20")
+  strip = List.filled_by(5, i => Spot { x: 45, y: 21 + i })
+  game.pass_hours(5)
+  expect strip.all(spot => game.depth(spot) == 2)
+  expect game.play("ann", "atlas dyeworks").ends_with("Dyeworks: 24 possible sites, try 45,23")
+
+  game.pass_hours(1)
+  expect game.has_dyeworks_sites(19)
+  marks = read_map(game.play("ann", "atlas dyeworks"))
+  expect strip.all(spot => game.depth(spot) == 1 and not marks.has(spot))
+  middle = Spot { x: 46, y: 23 }
+  expect game.depth(middle) == 2 and marks.get(middle) == "?"
+}
+
+test "ground under 1 foot isn't marked as searched, and charts no street" {
+  var game = game_with_a_fence_at("46,20")
+  game.pass_hours(6)
+  page = game.play("ann", "atlas")
+  expect page.starts_with("The atlas has 1 of the 20 buildings, and 0 of the 15 streets.")
+  expect spots_marked(read_map(page), ".").is_empty()
+  expect game.play("ann", "news") == "Day 1, 00:00: ann has copied the walls of the Watchtower."
+
+  game.pass_hours(1)
+  expect game.play("ann", "news").contains("Day 1, 07:00: ann has charted Sweepers' Alley")
+}
+
+test "the leads and the forecasts leave out the sites that were seen under 1 foot" {
+  var game = game_with_a_fence_at("46,20")
+  game.pass_hours(7)
+  page = game.play("ann", "atlas")
+  expect page.contains("\nDyeworks: 11 possible sites, try 44,23\n")
+  expect page.contains("\nSchool: 190 possible sites")
+  expect game.play("ann", "forecast 43 20")
+    .ends_with("Of the 11 possible sites for the Dyeworks, it would uncover 9 and bury 0.")
+}
+
+test "a site that was never bare stays crossed off when the sand returns" {
+  var game = game_with_a_fence_at("46,20")
+  middle = Spot { x: 46, y: 23 }
+  for hour in 1..=11 {
+    game.pass_hours(1)
+    expect game.depth(middle) > 0
+    if hour == 7 { _ = game.play("ann", "pull") }
+  }
+
+  expect game.depth(middle) == 7
+  expect game.play("ann", "atlas dyeworks").ends_with("Dyeworks: 11 possible sites, try 44,23")
+}
+
+test "the last foot only counts once it's in an explorer's sight" {
+  var game = game_with_a_fence_at("46,20")
+  _ = game.play("ann", "go 46 10")
+  game.pass_hours(7)
+  game.play_all("ann", ["map", "forecast 43 20"])
+  expect game.has_dyeworks_sites(24)
+  _ = game.play("ann", "s 5")
+  expect game.has_dyeworks_sites(22)
+  game.join("bob")
+  expect game.has_dyeworks_sites(11)
 }

@@ -288,7 +288,7 @@ test "a forecast speaks of a building's last possible site in the singular" {
   start = opening_with_fences([]).world()
   var known = copy start.atlas
   bare = known.sites(:dyeworks).filter(site => site.label() != "44,21")
-  _ = known.record([atlas.Sighting { surveyor: "ann", doors: [], streets: [], bare }])
+  _ = known.record([atlas.Sighting { surveyor: "ann", doors: [], streets: [], bare, thin: [] }])
   expect lines_about_sites(describe(start.desert, known, "ann", Spot { x: 45, y: 20 }))
     == ["Of the 1 possible site for the Dyeworks, it would uncover 1 and bury 0."]
 }

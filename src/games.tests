@@ -27,6 +27,15 @@ pub fn new_game(seed: u64) -> Game {
   game
 }
 
+// It's Day 1, 00:00. Ann has copied the Watchtower's walls, and stands alone by her fence at this
+// spot. The wind blows south.
+pub fn game_with_a_fence_at(spot: Str) -> Game {
+  var game = empty_game(1)
+  game.join("ann")
+  game.play_all("ann", ["enter", "copy", "go {spot}", "fence"])
+  game
+}
+
 // It's Day 1, 08:00, and ann stands alone on the open Dyeworks at 44,21, with 40 paces. Copper
 // Street (44,16 to 44,30) and Sweepers' Alley (44,23 to 60,23) are charted.
 pub fn game_at_the_dyeworks() -> Game {

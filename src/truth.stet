@@ -55,6 +55,13 @@ pub spec fn shows_door(city: City, sand: Sand, building: Building, from: Spot) -
   is_in_sight(door, from) and sand.depth(door) <= building.clearance
 }
 
+// The last foot of sand, with no entrance showing through it.
+pub spec fn shows_thin_sand(city: City, sand: Sand, spot: Spot, from: Spot) -> Bool {
+  is_in_sight(spot, from) and sand.depth(spot) == 1 and every building: Building {
+    if shows_door(city, sand, building, from) { city.door(building) != spot }
+  }
+}
+
 // One paving stone is enough to chart a whole street.
 pub spec fn shows_street(sand: Sand, street: Street, from: Spot) -> Bool {
   any spot: Spot { street.has(spot) and shows_ground(sand, spot, from) }

@@ -51,7 +51,8 @@ fn is_faithful(known: Atlas, real: City) -> Bool {
   known.finds.all((building, find) => find.door == real.door(building))
     and known.clues.all(clue => real.inscriptions.has(clue))
     and Building.all.all(
-      building => known.finds.has(building) or not known.searched.has(real.door(building))
+      building => known.finds.has(building)
+        or not known.was_seen_without(building, real.door(building))
     )
 }
 
@@ -67,7 +68,7 @@ pub fn World.new(seed: u64) -> World {
   // A new game's atlas has the Watchtower, and nothing else.
   claim every building, _ in result.atlas.finds { building is :watchtower }
   claim result.atlas.clues.is_empty() and result.atlas.streets.is_empty()
-  claim result.atlas.searched.is_empty()
+  claim result.atlas.searched.is_empty() and result.atlas.seen_thin.is_empty()
 
   var rng = random.new(seed)
   buried = City(edit rng)
@@ -262,6 +263,14 @@ pub fn World.survey(edit self, lookouts: [Lookout]) -> List<Discovery> {
         or any lookout in lookouts { truth.shows_ground(@desert.sand, spot, lookout.spot) })
   }
 
+  // Its last foot counts just when one of them sees that, with no entrance showing.
+  claim every spot: Spot {
+    @atlas.seen_thin.has(spot)
+      == ((old @atlas).seen_thin.has(spot) or any lookout in lookouts {
+        truth.shows_thin_sand(@city, @desert.sand, spot, lookout.spot)
+      })
+  }
+
   sightings = @sightings(lookouts)
 
   prove every i, seen in sightings {
@@ -323,6 +332,10 @@ fn World.sighting(self, lookout: Lookout) -> Sighting {
     result.bare.has(spot) == truth.shows_ground(@desert.sand, spot, lookout.spot)
   }
 
+  claim every spot: Spot {
+    result.thin.has(spot) == truth.shows_thin_sand(@city, @desert.sand, spot, lookout.spot)
+  }
+
   claim result.streets == truth.streets_shown(@city, @desert.sand, lookout.spot)
 
   in_sight = spots_in_sight(lookout.spot)
@@ -337,11 +350,15 @@ fn World.sighting(self, lookout: Lookout) -> Sighting {
 
   visible =
     Building.all.filter(building => @is_open(building) and in_sight.has(@city.door(building)))
+  doors = visible.map(building => Place { building, spot: @city.door(building) })
   Sighting {
     surveyor: lookout.name,
-    doors: visible.map(building => Place { building, spot: @city.door(building) }),
+    doors,
     streets: @city.streets.filter(street => bare.any(spot => street.has(spot))),
     bare,
+    thin: in_sight.filter(
+      spot => @desert.sand.depth(spot) == 1 and doors.all(door => door.spot != spot)
+    ),
   }
 }
 

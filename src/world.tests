@@ -67,3 +67,29 @@ test "trying to enter doesn't give a buried door away" {
   var world = World(1)
   expect world.enter("ann", world.city.door(:mint)) fails :no_door
 }
+
+// Wears the sand at a door down to its last foot, unseen.
+fn World.leave_one_foot_on(edit self, door: Spot) {
+  for _ in 0..72 {
+    if @desert.sand.depth(door) == 1 { return }
+    _ = @plant("ann", door.moved(@desert.wind(), -2))
+    @pass_hour()
+  }
+
+  panic("the door was never under just 1 foot")
+}
+
+test "a building that's seen under 1 foot is either found, or still possible there" {
+  var world = World(each(1, 2))
+  building = each(Building.all)
+  door = world.city.door(building)
+  world.leave_one_foot_on(door)
+  _ = world.look_from("ann", door)
+  expect world.atlas.finds.has(building) == (building.clearance > 0)
+  expect world.atlas.allows(building, door)
+
+  // A hidden entrance looks like any other ground, and one that shows crosses nothing off.
+  for other in Building.all.filter(each => not world.atlas.finds.has(each)) {
+    expect world.atlas.allows(other, door) == (building.clearance > 0 or other.clearance == 0)
+  }
+}
