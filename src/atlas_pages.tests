@@ -1,4 +1,6 @@
+import ./atlas { without_thin_sand }
 import ./games { Game, game_with_a_fence_at, new_game }
+import ./world { with_atlas }
 
 test "a building's page marks each of its possible sites" {
   var game = new_game(1)
@@ -175,5 +177,16 @@ test "the last foot only counts once it's in an explorer's sight" {
   _ = game.play("ann", "s 5")
   expect game.has_dyeworks_sites(22)
   game.join("bob")
+  expect game.has_dyeworks_sites(11)
+}
+
+test "an older game keeps its sites until somebody next sees them" {
+  var game = game_with_a_fence_at("46,20")
+  game.pass_hours(7)
+  game.state.save_world(with_atlas(game.world(), without_thin_sand(game.world().atlas)))
+  game.state.begin(1)
+  _ = game.play("ann", "look")
+  expect game.has_dyeworks_sites(19)
+  _ = game.play("ann", "n")
   expect game.has_dyeworks_sites(11)
 }

@@ -371,6 +371,21 @@ test "a key is never saved or logged" {
   })
 }
 
+test "sites that were seen under 1 foot stay crossed off through new sand and a power failure" {
+  with_server(() => {
+    resume = join("ann")
+    _ = send("ann", "enter\ncopy\ngo 46 20\nfence")
+    while not send("ann", "look").contains("Day 1, 07:00") { wait(1s) }
+    expect send("ann", "pull").contains("Day 1, 07:00")
+    while not send("ann", "look").contains("Day 1, 11:00") { wait(1s) }
+
+    power_loss()
+    start([])
+    _ = send("later", resume)
+    expect send("later", "atlas dyeworks").ends_with("Dyeworks: 11 possible sites, try 44,23\n\n")
+  })
+}
+
 // Leaves ann inside the Dyeworks on Day 1 at 08:00, and returns the line that signs her in again.
 fn enter_the_dyeworks() -> Text {
   resume = join("ann")

@@ -166,6 +166,11 @@ fn expect_nothing_overlooked(game: Game, name: Name) {
     expect now.atlas.searched.has(spot)
     expect game.city.streets.all(street => not street.has(spot) or now.atlas.streets.has(street))
   }
+
+  for spot in in_sight.filter(each => now.desert.sand.depth(each) == 1) {
+    expect now.atlas.seen_thin.has(spot)
+      or Building.all.any(building => game.city.door(building) == spot and building.clearance > 0)
+  }
 }
 
 test "whatever happens, all that shows to any explorer is in the atlas" (steps: [(u8, Step); 12]) {

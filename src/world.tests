@@ -51,6 +51,7 @@ test "the rules hold throughout any game" (seed: u64, steps: [Step; 8]) {
     expect world.desert.sand.depths.sum() == total and world.atlas.keeps(earlier)
     for building in Building.all {
       expect world.atlas.allows(building, world.city.door(building))
+      expect world.atlas.sites(building).all(site => earlier.allows(building, site))
     }
 
     for _, room in world.underground { expect world.is_open(room) }
@@ -91,5 +92,41 @@ test "a building that's seen under 1 foot is either found, or still possible the
   // A hidden entrance looks like any other ground, and one that shows crosses nothing off.
   for other in Building.all.filter(each => not world.atlas.finds.has(each)) {
     expect world.atlas.allows(other, door) == (building.clearance > 0 or other.clearance == 0)
+  }
+}
+
+// A fence that's pulled after a few hours leaves ground at every depth.
+type DigHours = Int where 1 <= it <= 10
+data Dig { near: Building, hours: DigHours, watched_from: grid.Direction, paces: u8 }
+
+test "after any digs, a site is gone just if its building would have shown there under 1 foot or none" (
+  seed: u64,
+  digs: [Dig; 4],
+) {
+  var world = World(seed), gone = Set<(Building, Spot)>()
+  for dig in digs {
+    fence = world.city.door(dig.near).moved(world.desert.wind(), -2)
+    post = fence.moved(dig.watched_from, dig.paces % 10)
+    _ = world.plant("ann", fence)
+    for _ in 0..dig.hours {
+      world.pass_hour()
+      _ = world.look_from("ann", post)
+      for spot in post.within(6) {
+        depth = world.desert.sand.depth(spot)
+        would_show = Building.all.filter(building => depth <= building.clearance)
+        is_empty = would_show.all(building => world.city.door(building) != spot)
+        if depth == 0 or (depth == 1 and is_empty) {
+          gone.extend(would_show.map(building => (building, spot)))
+        }
+      }
+    }
+
+    world.pull("ann", fence)
+  }
+
+  for building in Building.all.filter(each => not world.atlas.finds.has(each)) {
+    sites = world.atlas.sites(building)
+    expect sites == grid.all_spots().filter(spot => not gone.has((building, spot)))
+    expect sites.has(world.city.door(building))
   }
 }
