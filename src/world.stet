@@ -64,6 +64,24 @@ pub proof fn real_site_stays_possible(world: World, building: Building) {
   claim world.atlas.sites(building).has(world.city.door(building))
 }
 
+pub proof fn ruled_out_site_stays_out(
+  earlier: World,
+  later: World,
+  building: Building,
+  spot: Spot,
+) {
+  // Every method of a World claims this.
+  require later.atlas.keeps(earlier.atlas) and later.city == earlier.city
+
+  // **A site that has been ruled out never comes back.**
+  claim if not earlier.atlas.sites(building).has(spot) { not later.atlas.sites(building).has(spot) }
+
+  real_site_stays_possible(earlier, building)
+  prove if later.atlas.allows(building, spot) { earlier.atlas.allows(building, spot) } by {
+    cases later.atlas.finds.has(building)
+  }
+}
+
 pub fn World.new(seed: u64) -> World {
   // A new game's atlas has the Watchtower, and nothing else.
   claim every building, _ in result.atlas.finds { building is :watchtower }

@@ -101,8 +101,30 @@ fn perform_in_both(edit one: Scene, edit other: Scene, name: Name, action: Actio
   proved require earns_the_same(one, other, name, action)
   claim result and scenes_look_alike(one, other)
 
+  // These have lemmas of their own, since one search for every action reaches its limit.
   if action is :go(goal) { return go_in_both(edit one, edit other, name, goal) }
+  if action is :copy_walls { return copy_in_both(edit one, edit other, name) }
+  if action is :enter { return enter_in_both(edit one, edit other, name) }
   one.perform(name, action) == other.perform(name, action)
+}
+
+fn copy_in_both(edit one: Scene, edit other: Scene, name: Name) -> Bool fails nothing {
+  proved require scenes_look_alike(one, other)
+  proved require earns_the_same(one, other, name, :copy_walls)
+  claim result and scenes_look_alike(one, other)
+
+  one.perform(name, :copy_walls) == other.perform(name, :copy_walls)
+}
+
+fn enter_in_both(edit one: Scene, edit other: Scene, name: Name) -> Bool fails nothing {
+  proved require scenes_look_alike(one, other)
+  claim result and scenes_look_alike(one, other)
+
+  prove every room, _ in one.world.atlas.finds {
+    one.world.real_city().door(room) == other.world.real_city().door(room)
+  }
+
+  one.perform(name, :enter) == other.perform(name, :enter)
 }
 
 fn go_in_both(edit one: Scene, edit other: Scene, name: Name, goal: Goal) -> Bool fails nothing {
