@@ -43,6 +43,18 @@ If you lose it, join under another name.
 A reply ends with an empty line. A refusal begins with `!`, and news, which comes between replies,
 with `*`.
 
+## Crossing off sites
+
+The atlas crosses off a site for good once an explorer sees it bare, or under just 1 foot of sand with
+no entrance showing. Its pictures only mark bare ground with `.`, and it takes a bare stone to chart a
+street.
+
+The last foot doesn't count for the Archive, Cistern, Forge, Hospice, Jail, Mint, Necropolis, Palace or
+Temple. One foot is enough to hide their entrances, so their sites stay possible until they're seen bare.
+
+A game that was saved before the last foot counted opens with the sites that it had. Its ground under
+1 foot counts when it's next seen. Once this version has saved it, an older one can't open it.
+
 ## Relics
 
 Every building but the Watchtower holds one relic. `take` it inside its room, haul it to the Watchtower,
@@ -68,20 +80,22 @@ Outside, `drop` sets a relic down, and `look` and `map` mark it with `$`. Anyone
 except while more than 3 feet of sand buries it. A hauler who does nothing but read for more than 72
 hours of the game drops theirs too. `relics` says where each found building's relic is.
 
-A game that was saved before there were relics has each one in its room. Once this version has saved
-it, an older one can't open it.
+A game that was saved before there were relics has each one in its room.
 
 ## What's proved
 
 - **Sand is only moved.** No change that the server saves alters its total.
-- **No building, street, inscription or searched ground ever leaves the atlas.** This rule and the one
+- **No building, street, inscription or crossed-off ground ever leaves the atlas.** This rule and the one
   above are also checked before every save.
 - **Every inscription is true,** in every city. Its bearing follows the "more than twice as far" rule,
   and its paces go the shortest way round. src/truth.stet says what that means, apart from the code
   that carves it. Putting it into words is only tested.
 - **A building's real place is always among the atlas's possible sites.** Until it's found, a spot is
-  ruled out just when it's been seen bare, or would make a copied inscription false. How the sites are
-  drawn is only tested, and the one that it says to try is just a guess.
+  ruled out just when it would make a copied inscription false, has been seen bare, or, for a building
+  that's open under 1 foot, has been seen under 1 foot with no entrance showing. A look around records
+  just such ground within 6 spots. That explorers look around when and where they should, and how the
+  sites are drawn, are only tested. The site that it says to try is just a guess.
+- **A site that has been ruled out never comes back.** That it stays out after a restart is only tested.
 - **Nobody is trapped.** Nobody is ever inside a building whose entrance is buried, or turned out of one
   that's still open. `leave` and `go` get an explorer out, even with no paces left, unless it's `go` to
   a building that hasn't been found. Whoever leaves or is put out stands above the entrance.
