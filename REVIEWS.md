@@ -15,7 +15,8 @@
 - Games saved by three older builds, including the ticket's case 6. Each older build then refused the
   newer save, and did it no harm.
 - Saved files cut short, damaged or removed, the folder replaced while in use or reached by a link, and a
-  second server on it. The server either had the game whole, or refused and said why.
+  second server on it. The server had the game whole, or refused and said why. The exception was a journal
+  that was cut short after a kill: it opened at the last whole change, and logged what it had removed.
 - 10,000 explorers with fences over most of the desert: each command that was timed took under 10 ms.
   Memory stayed flat over 589 days of the game, and over 500,000 lines that weren't commands.
 
