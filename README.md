@@ -84,51 +84,74 @@ A game that was saved before there were relics has each one in its room.
 
 ## What's proved
 
+The sand and the forecast:
+
 - **Sand is only moved.** No change that the server saves alters its total.
-- **No building, street, inscription or crossed-off ground ever leaves the atlas.** This rule and the one
-  above are also checked before every save.
-- **Every inscription is true,** in every city. Its bearing follows the "more than twice as far" rule,
-  and its paces go the shortest way round. src/truth.stet says what that means, apart from the code
-  that carves it. Putting it into words is only tested.
-- **A building's real place is always among the atlas's possible sites.** Until it's found, a spot is
-  ruled out just when it would make a copied inscription false, has been seen bare, or, for a building
-  that's open under 1 foot, has been seen under 1 foot with no entrance showing. A look around records
-  just such ground within 6 spots. That explorers look around when and where they should, and how the
-  sites are drawn, are only tested. The site that it says to try is just a guess.
-- **A site that has been ruled out never comes back.** That it stays out after a restart is only tested.
-- **Nobody is trapped.** Nobody is ever inside a building whose entrance is buried, or turned out of one
+- **The sand that a forecast works out is what eight hours bring,** unless somebody plants or pulls a
+  fence in the meantime.
+- **A forecast counts just the sites that its own fence would uncover and bury,** if it's planted now and
+  no other fence is planted or pulled. It ends with both counts for each unfound building that a copied
+  inscription places, unless both are 0.
+- **Nobody can take down somebody else's fence.**
+
+The atlas:
+
+- **Every inscription is true,** in every city. Its paces go the shortest way round, and "east" means
+  more than twice as far east as north or south.
+- **A building's real place is always among its possible sites.** The site to try is just a guess.
+- **A site is crossed off just when there's evidence against it.** Until its building is found, that
+  means that it would make a copied inscription false, or was seen bare. For a building that's open under
+  1 foot, it also means that it was seen under 1 foot with no entrance showing.
+- **Nothing ever leaves the atlas:** no building, street or inscription. A site that has been crossed off
+  never comes back.
+- **The game keeps its secret.** No reply, refusal or news depends on where the unfound buildings and
+  streets lie, or on what the uncopied walls say. A join, a walk or an hour reveals only the open
+  entrances, and the streets with a bare stone, within 6 spots of an explorer. `copy` reveals only that
+  room's walls. The number and order of a found room's inscriptions aren't secret.
+
+Rooms and relics:
+
+- **Nobody is trapped.** Nobody is ever inside a building whose entrance is buried, or put out of one
   that's still open. `leave` and `go` get an explorer out, even with no paces left, unless it's `go` to
   a building that hasn't been found. Whoever leaves or is put out stands above the entrance.
-- **The game keeps its secret.** No reply, refusal or news depends on where the unfound buildings and
-  streets lie, or on what the uncopied walls say. A join, a walk or an hour reveals only the open doors
-  and the streets with a bare stone in an explorer's sight, and `copy` only the walls of that room. The
-  number and order of a found room's inscriptions aren't secret.
-- **The sand that a forecast works out is what eight hours bring,** and no command but `fence` and
-  `pull` changes that.
-- **The sites that a forecast says a fence would uncover and bury are just the difference that planting
-  it now makes,** eight hours later, if no other fence is planted or pulled. A forecast ends with both
-  counts for each unfound building that a copied inscription places, unless both are 0. Its pictures,
-  its other sentences and the number of possible sites that it gives are only tested.
-- Planting or pulling a fence never takes down somebody else's.
-- **No relic is lost or doubled.** Each is in its room, in the hands of an explorer who has joined and
-  hauls no other, on one spot, or home. One that's home stays home, which is also checked before every
-  save. No relic leaves a building that hasn't been found.
-- **A relic only changes spots when its hauler walks, and never ends a move on more than 3 feet of
-  sand.** No join, hour or other command moves it. It only changes hands by an explorer's own `take` or
-  `drop`, or because its hauler has been idle for more than 72 hours, which always drops it at their spot.
-- The code that walks a hauler takes the usual route one spot at a time, steps on nothing deeper than
-  3 feet, charges 1 or 3 paces a step, and only stops short when it has to. The code behind `take` and
-  `drop` allows just what's described above. That the commands hand it the right atlas and paces, which
-  of several relics is taken, and what's said about relics are only tested.
+- **No relic is lost or doubled.** Each is in its room, in one explorer's hands, on one spot, or home,
+  where it stays. An explorer hauls one at most, and no relic leaves an unfound building.
+- **A relic only changes spots when its hauler walks,** and that walk never ends on more than 3 feet of
+  sand.
+- **A relic only changes hands by an explorer's own `take` or `drop`,** or because its hauler has been
+  idle for more than 72 hours, which always drops it where they stand.
 
-The proofs about commands start once a line has been read as one, and end with the reply's text. So a
-`leave` can still be refused for coming too fast, or fail to be saved. Reading lines, signing in with a
-key, and sending replies and news are only tested, which includes that they keep the secret. So is that
-no command panics. The proofs trust Stet's store. Nothing checks what a reply's timing gives away, or
-the dunes and winds, which come from the same seed as the city.
+The server also checks before every save that the sand's total is the same, that nothing has left the
+atlas, and that no relic has left home.
 
-The rest is only tested. That includes that fences bare the ground and the sand returns, that no
-explorer overlooks what's in sight, who gets the credit, that following the atlas finds the whole city,
-that fences let every relic be brought home, what the news says and when, the limits and timeouts, that
-players can act at the same time, and that what was confirmed survives a crash, a power failure or a
-bad disk.
+### Proved in part
+
+For these rules, the code that applies the rule is proved. That the game uses that code whenever it
+should, and on the right things, is only tested.
+
+- **Seeing.** The atlas records just the bare and 1-foot ground within 6 spots of an explorer. That this
+  happens on joining, at each pace and at each hour is only tested. The `look` command records nothing.
+- **Hauling.** A hauler takes the same route as anyone else, steps on nothing deeper than 3 feet, pays 1
+  pace on a charted street and 3 elsewhere, and only stops short when they have to.
+- **`take` and `drop`.** Empty hands can take a relic from its room, or from their own spot unless it's
+  buried. A hauler can set one down outside, or bring it home inside the Watchtower. Any other is refused.
+
+### Only tested
+
+- What players read: the wording of inscriptions, all pictures, the number of possible sites that's
+  shown, the rest of a forecast, what's said about relics, and what the news says and when.
+- What counts as idle: that each action restarts a hauler's 72 hours, and that reading doesn't.
+- That `forecast`, `fence`, `pull`, `enter` and `copy` aren't refused without cause, and that no command
+  panics.
+- Reading lines, signing in, and sending replies and news, including that these keep the secret. The
+  proofs start once a line has been read as a command, and end with the reply's text. So even `leave` can
+  be refused for coming too fast, or fail to be saved.
+- That the game is as it was after a restart, and that what was confirmed survives a crash, a power
+  failure or a bad disk. The proofs trust Stet's store.
+- That fences bare the ground and the sand returns, that following the atlas finds the whole city, and
+  that fences let every relic be brought home.
+- Who gets the credit for a find, which of several relics on one spot is taken, the limits and timeouts,
+  and that players can act at the same time.
+
+Nothing checks whether the city is given away by how long a reply takes, or by the dunes and winds, which
+come from the same seed.
