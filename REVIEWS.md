@@ -41,3 +41,42 @@ The cases are on seed 1.
    doesn't mention this.
 4. **Is a warning enough for `--seed`?** Trying seeds in turn matched `--seed 427` to its first `look` in
    9 seconds, which gives the whole city away. README.md warns of this.
+
+## 2027-01-08, a second review, at 6025b45
+
+**No bug found.** This one looked where the first didn't.
+
+### What was tried, on the built server
+- Five explorers played 500 hours on each of 15 seeds, in step with a model of NOTES.md's rules. About 29,000
+  actions and refusals matched it, as did the pictures of `look` and `map`, the paces, `relics`, the leads'
+  counts, the credit for finds, and who heard which news. That included idle haulers and closing rooms.
+- 5,000 forecasts from those games, in every wind and across the map's edges: both pictures, the feet moved,
+  and the sites uncovered and buried. The model's wind and sand were copied from the code, so they check
+  what players are told, and not how the sand should move.
+- 5,000 players connected at once. Each heard a piece of news just once. When they all walked at once, the
+  last reply took 18 seconds. At a stop in the middle of 20,000 walks, each was told goodbye, and each walker
+  who had been answered came back where their last reply had put them.
+- 200 explorers from one address, flooding it with forecasts, or with walks and fences. The hours kept time,
+  and another player waited under a quarter of a second.
+- A disk that refused writes and then recovered, a suspended server, and 100 copies of the folder taken during
+  play, which all opened. The folder stayed near 4 MB or less over 7,000 hours.
+- Clients that pipe their lines in and close, odd options, and a `--data` folder that holds other files.
+- The times of `enter`, `look` and `forecast` on a buried, unfound entrance were those of the spots beside it,
+  within the noise.
+
+Outside the server, 100,000 seeds each made a city. In 400 of them, every entrance was on a street, and a
+trail of whole inscriptions led to it.
+
+Not tried: the timing of walks, and working out a random seed from the dunes.
+
+### For the owner to decide
+The first review's four questions still stand. These two are small.
+
+5. **Should a found building's entrance be a site for another building?** On seed 16, in the first hour, send
+   `join ann`, `enter`, `copy`, `go 52 12` and `fence`. At 05:00 the School is found at 53,12, and `atlas` says
+   to try 53,12 for both the Lighthouse and the Mint. `atlas lighthouse` draws an `X` over the School's `S`.
+   No two buildings share a spot, so that lead is wasted until the ground is bare, here an hour later. It
+   follows the ticket, which only counts the last foot where no entrance shows.
+6. **Should `news` keep the order within an hour?** On seed 1, send `join ann`, `go 45 20` and `fence`. At 08:00,
+   on hearing that the fence has swept its ground bare, send `go dyeworks`, `enter` and `copy`. `news` then lists
+   the copy before the sweeping. Within an hour it puts public news before an explorer's own, and no page says so.
