@@ -1,5 +1,5 @@
 import ./atlas { without_thin_sand }
-import ./games { Game, game_with_a_fence_at, new_game }
+import ./games { Game, game_with_a_fence_at, new_game, solo_game }
 import ./world { with_atlas }
 
 test "a building's page marks each of its possible sites" {
@@ -108,6 +108,38 @@ test "the atlas's own map has each find, street and searched spot where it reall
       expect mark == if known.searched.has(spot) { "." } else { " " }
     }
   }
+}
+
+// ## Found entrances
+
+fn expect_leads(edit game: Game, leads: [(Str, Int)]) {
+  page = game.play("ann", "atlas")
+  for (title, count) in leads {
+    expect page.contains("\n{title}: {count} possible sites, try ")
+  }
+}
+
+test "once a building is found, no lead points to its entrance" {
+  var game = solo_game(16, ["enter", "copy", "go 52 12", "fence"])
+  game.pass_hours(4)
+  expect_leads(edit game, [("Archive", 144), ("Lighthouse", 156), ("Mint", 156)])
+
+  game.pass_hours(1)
+  page = game.play("ann", "atlas")
+  expect page.contains("\nSchool: at 53,12") and not page.contains("try 53,12")
+  expect_leads(edit game, [("Archive", 143), ("Lighthouse", 153), ("Mint", 155)])
+  marks = read_map(game.play("ann", "atlas lighthouse"))
+  expect marks.get(Spot { x: 53, y: 12 }) == "S" and marks.get(Spot { x: 54, y: 12 }) == "X"
+}
+
+test "the Watchtower's entrance is no site, but the spots beside it are" {
+  var game = solo_game(26, ["enter", "copy", "go 41 20", "fence"])
+  game.pass_hours(8)
+  game.play_all("ann", ["go dyeworks", "enter", "copy"])
+  page = game.play("ann", "atlas rookery")
+  expect page.contains("\nRookery: 95 possible sites, try ")
+  marks = read_map(page)
+  for (x, mark) in [(36, "X"), (37, "W"), (38, "X")] { expect marks.get(Spot { x, y: 20 }) == mark }
 }
 
 // ## The last foot of sand

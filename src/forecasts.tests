@@ -1,5 +1,5 @@
 import ./clues
-import ./games { Game, new_game }
+import ./games { Game, new_game, solo_game }
 
 // Reads the picture under a caption, as each spot's three characters without their spaces.
 fn read_picture(reply: Str, caption: Str) -> Map<Spot, Text> {
@@ -291,6 +291,17 @@ test "a forecast speaks of a building's last possible site in the singular" {
   _ = known.record([atlas.Sighting { surveyor: "ann", doors: [], streets: [], bare, thin: [] }])
   expect lines_about_sites(describe(start.desert, known, "ann", Spot { x: 45, y: 20 }))
     == ["Of the 1 possible site for the Dyeworks, it would uncover 1 and bury 0."]
+}
+
+test "a forecast doesn't count a found entrance among another building's sites" {
+  var game = solo_game(16, ["enter", "copy", "go 52 12", "fence"])
+  game.pass_hours(5)
+  _ = game.play("ann", "pull")
+  expect lines_about_sites(game.play("ann", "forecast 52 12")) == [
+    "Of the 143 possible sites for the Archive, it would uncover 3 and bury 0.",
+    "Of the 153 possible sites for the Lighthouse, it would uncover 4 and bury 0.",
+    "Of the 155 possible sites for the Mint, it would uncover 6 and bury 0.",
+  ]
 }
 
 // Fences that are this near to one spot get in each other's way.

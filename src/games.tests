@@ -27,21 +27,24 @@ pub fn new_game(seed: u64) -> Game {
   game
 }
 
+// It's Day 1, 00:00, and ann, who is alone, has sent these lines.
+pub fn solo_game(seed: u64, lines: [Str]) -> Game {
+  var game = empty_game(seed)
+  game.join("ann")
+  game.play_all("ann", lines)
+  game
+}
+
 // It's Day 1, 00:00. Ann has copied the Watchtower's walls, and stands alone by her fence at this
 // spot. The wind blows south.
 pub fn game_with_a_fence_at(spot: Str) -> Game {
-  var game = empty_game(1)
-  game.join("ann")
-  game.play_all("ann", ["enter", "copy", "go {spot}", "fence"])
-  game
+  solo_game(1, ["enter", "copy", "go {spot}", "fence"])
 }
 
 // It's Day 1, 08:00, and ann stands alone on the open Dyeworks at 44,21, with 40 paces. Copper
 // Street (44,16 to 44,30) and Sweepers' Alley (44,23 to 60,23) are charted.
 pub fn game_at_the_dyeworks() -> Game {
-  var game = empty_game(1)
-  game.join("ann")
-  game.play_all("ann", ["go 45 20", "fence", "go 48 20", "fence", "go 44 21"])
+  var game = solo_game(1, ["go 45 20", "fence", "go 48 20", "fence", "go 44 21"])
   game.pass_hours(8)
   game
 }

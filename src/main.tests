@@ -386,6 +386,21 @@ test "sites that were seen under 1 foot stay crossed off through new sand and a 
   })
 }
 
+test "a found entrance is still no other building's site after a power failure" {
+  scenarios.run(main, settings: ["--listen", "127.0.0.1:8090", "--seed", "16"], () => {
+    resume = join("ann")
+    _ = send("ann", "enter\ncopy\ngo 52 12\nfence")
+    while not send("ann", "look").contains("Day 1, 05:00") { wait(1s) }
+    pages = send("ann", "atlas\natlas lighthouse")
+    expect pages.contains("\nLighthouse: 153 possible sites") and not pages.contains("try 53,12")
+
+    power_loss()
+    start([])
+    _ = send("later", resume)
+    expect send("later", "atlas\natlas lighthouse") == pages
+  })
+}
+
 // Leaves ann inside the Dyeworks on Day 1 at 08:00, and returns the line that signs her in again.
 fn enter_the_dyeworks() -> Text {
   resume = join("ann")
