@@ -64,6 +64,13 @@ pub proof fn real_site_stays_possible(world: World, building: Building) {
   claim world.atlas.sites(building).has(world.city.door(building))
 }
 
+pub proof fn found_entrance_is_no_other_site(world: World, found: Building, other: Building) {
+  // **The atlas never sends anyone to dig for one building where it has found another.**
+  claim if world.atlas.finds.has(found) and other != found {
+    not world.atlas.sites(other).has(world.city.door(found))
+  }
+}
+
 pub proof fn ruled_out_site_stays_out(
   earlier: World,
   later: World,

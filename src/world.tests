@@ -89,9 +89,9 @@ test "a building that's seen under 1 foot is either found, or still possible the
   expect world.atlas.finds.has(building) == (building.clearance > 0)
   expect world.atlas.allows(building, door)
 
-  // A hidden entrance looks like any other ground, and one that shows crosses nothing off.
+  // A hidden entrance looks like any other ground, and one that shows is no other's site.
   for other in Building.all.filter(each => not world.atlas.finds.has(each)) {
-    expect world.atlas.allows(other, door) == (building.clearance > 0 or other.clearance == 0)
+    expect world.atlas.allows(other, door) == (building.clearance == 0 and other.clearance == 0)
   }
 }
 
@@ -99,7 +99,7 @@ test "a building that's seen under 1 foot is either found, or still possible the
 type DigHours = Int where 1 <= it <= 10
 data Dig { near: Building, hours: DigHours, watched_from: grid.Direction, paces: u8 }
 
-test "after any digs, a site is gone just if its building would have shown there under 1 foot or none" (
+test "after any digs, a site is gone just if it's a found entrance, or was seen empty under 1 foot or none" (
   seed: u64,
   digs: [Dig; 4],
 ) {
@@ -124,9 +124,11 @@ test "after any digs, a site is gone just if its building would have shown there
     world.pull("ann", fence)
   }
 
+  taken = world.atlas.finds.keys().map(found => world.city.door(found))
   for building in Building.all.filter(each => not world.atlas.finds.has(each)) {
     sites = world.atlas.sites(building)
-    expect sites == grid.all_spots().filter(spot => not gone.has((building, spot)))
+    expect sites
+      == grid.all_spots().filter(spot => not gone.has((building, spot)) and not taken.has(spot))
     expect sites.has(world.city.door(building))
   }
 }
