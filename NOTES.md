@@ -24,6 +24,7 @@
 10. A site that has been ruled out never comes back, whether the sand returns or the server restarts.
 11. The depth of its sand only rules out ground that an explorer has seen. `map` and `forecast` rule out
     nothing.
+12. No two buildings share a spot, so a found entrance, open or buried, is never a site for another building.
 
 ## Other rules
 - The desert is 64 by 32 spots. Distances and bearings go the shortest way round, and on a tie that's
@@ -51,7 +52,7 @@
   distance, but a trail of whole ones leads from the Watchtower to every building.
 - The atlas rules out ground that was seen bare. Ground that was seen under 1 foot, with no open entrance
   on it, is ruled out for just the buildings that would be open under 1 foot. Only bare ground gets a `.`.
-- A game that was saved before the last foot counted keeps its sites, until somebody sees that ground again.
+- In a game that was saved before the last foot counted, that foot only counts once somebody sees it again.
 - Every entrance is on a street, so the atlas favors sites on charted streets, but keeps the others.
 - `go n`, `go s`, `go e` and `go w`, in either case, do just what `n`, `s`, `e` and `w` do, whatever has
   been found. Any other start of a building's name means the building, as those letters do after `atlas`.

@@ -52,8 +52,11 @@ street.
 The last foot doesn't count for the Archive, Cistern, Forge, Hospice, Jail, Mint, Necropolis, Palace or
 Temple. One foot is enough to hide their entrances, so their sites stay possible until they're seen bare.
 
-A game that was saved before the last foot counted opens with the sites that it had. Its ground under
-1 foot counts when it's next seen. Once this version has saved it, an older one can't open it.
+No two buildings share a spot, so a found building's entrance is crossed off for all the others, whether
+it's open or buried. The spots beside it aren't.
+
+In a game that was saved before the last foot counted, ground under 1 foot counts when it's next seen.
+Once this version has saved a game, an older one can't open it.
 
 ## Relics
 
@@ -100,8 +103,10 @@ The atlas:
   more than twice as far east as north or south.
 - **A building's real place is always among its possible sites.** The site to try is just a guess.
 - **A site is crossed off just when there's evidence against it.** Until its building is found, that
-  means that it would make a copied inscription false, or was seen bare. For a building that's open under
-  1 foot, it also means that it was seen under 1 foot with no entrance showing.
+  means that it would make a copied inscription false, is a found building's entrance, or was seen bare.
+  For a building that's open under 1 foot, it also means that it was seen under 1 foot with no entrance
+  showing.
+- **A found building's entrance is never a possible site for another.**
 - **Nothing ever leaves the atlas:** no building, street or inscription. A site that has been crossed off
   never comes back.
 - **The game keeps its secret.** No reply, refusal or news depends on where the unfound buildings and

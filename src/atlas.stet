@@ -151,12 +151,13 @@ pub fn Atlas.clues_about(self, building: Building) -> List<Clue> {
 
 pub fn Atlas.allows(self, building: Building, spot: Spot) -> Bool {
   // Until a building is found, a spot is ruled out just when it's been seen under so little sand
-  // that the entrance would have shown, counting 1 foot at most, or would make a copied inscription
-  // false.
+  // that the entrance would have shown, counting 1 foot at most, or is a found building's entrance,
+  // or would make a copied inscription false.
   spec would_have_shown = @searched.has(spot) or (@seen_thin.has(spot) and building.clearance >= 1)
+  spec is_taken = any _, find in @finds { find.door == spot }
   claim if not @finds.has(building) {
     result
-      == (not would_have_shown and every clue in @clues {
+      == (not would_have_shown and not is_taken and every clue in @clues {
         if clue.subject == building and @finds.get(clue.anchor) is some(anchor) {
           truth.is_true(clue, anchor.door, spot)
         }
@@ -166,6 +167,7 @@ pub fn Atlas.allows(self, building: Building, spot: Spot) -> Bool {
   if @finds.get(building) is some(find) { return find.door == spot }
   not @was_seen_without(building, spot)
     and @clues.all(clue => clue.subject != building or @fits(clue, spot))
+    and @finds.all((_, find) => find.door != spot)
 }
 
 // The last foot of sand still hides some entrances, so it says nothing about those buildings.

@@ -11,7 +11,7 @@ fn Atlas.mint_sites(self) -> Text { @sites(:mint).map(spot => spot.label()).join
 
 test "clues and bare ground narrow a search, across the edge of the map" {
   var atlas = atlas_with_two_finds()
-  expect atlas.sites(:mint).size == grid.area
+  expect atlas.sites(:mint).size == grid.area - 2
 
   atlas.add_clue(Clue {
     anchor: :temple,
@@ -21,7 +21,7 @@ test "clues and bare ground narrow a search, across the edge of the map" {
   })
 
   expect atlas.mint_sites() == "1,4 1,5 2,5 1,6"
-  expect atlas.sites(:jail).size == grid.area
+  expect atlas.sites(:jail).size == grid.area - 2
 
   atlas.add_clue(Clue {
     anchor: :inn,
@@ -63,5 +63,6 @@ test "a building that lies in some direction from another can't be at that one's
     paces: none,
   })
 
+  expect not atlas.fits(atlas.clues[0], Spot { x: 1, y: 10 })
   expect not atlas.sites(:mint).has(Spot { x: 1, y: 10 })
 }

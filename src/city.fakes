@@ -6,10 +6,12 @@ import ./atlas { Atlas }
 pub fn disguised(real: City, known: Atlas, hiding_places: [Spot], edit rng: random.Rng) -> City {
   var places = copy hiding_places
   rng.shuffle(edit places)
-  doors = Building.all.map(building => {
-    at = places.find_where(spot => known.allows(building, spot)) else return real.door(building)
-    places.swap_remove(at)
-  })
+  var doors = copy real.doors
+  for building in Building.all {
+    at = places.find_where(spot => known.allows(building, spot) and not doors.has(spot))
+      else continue
+    doors[Int(building)] = places[at]
+  }
 
   var plan = real.streets.filter(street => known.streets.has(street))
   stone = any_of(hiding_places, edit rng)

@@ -22,6 +22,10 @@ pub type City {
   claim every clue in @inscriptions {
     clue.holds(@doors[Int(clue.anchor)], @doors[Int(clue.subject)])
   }
+  // No two buildings share a spot.
+  claim every i in 0..@doors.size {
+    every j in 0..i { @doors[i] != @doors[j] }
+  }
 
 pub City is store.Row
 
