@@ -293,15 +293,19 @@ test "a forecast speaks of a building's last possible site in the singular" {
     == ["Of the 1 possible site for the Dyeworks, it would uncover 1 and bury 0."]
 }
 
-test "a forecast doesn't count a found entrance among another building's sites" {
+test "a forecast gives a found entrance's depths, and doesn't count it among another's sites" {
   var game = solo_game(16, ["enter", "copy", "go 52 12", "fence"])
   game.pass_hours(5)
   _ = game.play("ann", "pull")
-  expect lines_about_sites(game.play("ann", "forecast 52 12")) == [
-    "Of the 143 possible sites for the Archive, it would uncover 3 and bury 0.",
-    "Of the 153 possible sites for the Lighthouse, it would uncover 4 and bury 0.",
-    "Of the 155 possible sites for the Mint, it would uncover 6 and bury 0.",
-  ]
+  forecast = game.play("ann", "forecast 52 12")
+  ending = """
+    Of the 143 possible sites for the Archive, it would uncover 3 and bury 0.
+    Of the 153 possible sites for the Lighthouse, it would uncover 4 and bury 0.
+    Of the 155 possible sites for the Mint, it would uncover 6 and bury 0.
+    The School would be open, instead of under 3 feet of sand (2 to clear).
+    The Watchtower would be under 7 feet of sand (2 to clear), instead of under 6 feet of sand (1 to clear).
+    """
+  expect forecast.ends_with(ending) and lines_about_sites(forecast).size == 3
 }
 
 // Fences that are this near to one spot get in each other's way.

@@ -1,4 +1,4 @@
-import ./games { new_game }
+import ./games { new_game, solo_game }
 
 test "`look` and `map` show the sand where it lies, across the edges of the desert" {
   var game = new_game(1)
@@ -30,6 +30,33 @@ test "`look` and `map` show the sand where it lies, across the edges of the dese
 
     expect row[3..67].bytes == shades
   }
+}
+
+test "`look`, the atlas and a forecast give a buried entrance's depth, and the feet to clear" {
+  var game = solo_game(2, [])
+  status = "under 6 feet of sand (1 to clear)"
+  expect game.play("ann", "look").contains("The parapet of the Watchtower at 21,11 is {status}.")
+  expect game.play("ann", "enter") fails :door_buried
+  for line in ["atlas watchtower", "atlas"] {
+    expect game.play("ann", line).ends_with("Watchtower: at 21,11, {status}, 6 to copy")
+  }
+
+  expect game.play("ann", "forecast")
+    .ends_with("The Watchtower would be under 10 feet of sand (5 to clear), instead of open.")
+}
+
+test "the feet to clear count down to the hour that an entrance opens" {
+  var game = solo_game(1, ["go 45 20", "fence"])
+  game.pass_hours(8)
+  _ = game.play("ann", "pull")
+  game.pass_hours(1)
+  _ = game.play("ann", "fence")
+  dyeworks = "The courtyard of the Dyeworks at 44,21 is"
+  expect game.play("ann", "go 44 21").contains("{dyeworks} under 4 feet of sand (3 to clear).")
+  game.pass_hours(2)
+  expect game.play("ann", "look").contains("{dyeworks} under 2 feet of sand (1 to clear).")
+  game.pass_hours(1)
+  expect game.play("ann", "look").contains("{dyeworks} open.")
 }
 
 test "an explorer is left off other people's maps after 72 hours without acting" {
