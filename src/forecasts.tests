@@ -1,5 +1,5 @@
 import ./clues
-import ./games { Game, new_game, solo_game }
+import ./games { count_of, Game, new_game, real_status, solo_game }
 
 // Reads the picture under a caption, as each spot's three characters without their spaces.
 fn read_picture(reply: Str, caption: Str) -> Map<Spot, Text> {
@@ -51,13 +51,8 @@ test "a forecast comes true, in any wind, across a change of wind, and when a fe
   }
 }
 
-fn count_of(count: Int, one: Str, many: Str) -> Text {
-  "{count} {if count == 1 { one } else { many }}"
-}
-
-fn real_status(building: Building, depth: Int) -> Text {
-  over = depth - building.clearance
-  if over <= 0 { "open" } else { "under {count_of(over, "foot", "feet")} of sand" }
+fn predictions(forecast: Str) -> List<Text> {
+  forecast.lines().filter(line => line.contains("would")).map(line => "{line}")
 }
 
 // Has ann plant a fence, lets eight hours pass with it and without it, and words what happened as
@@ -132,8 +127,7 @@ test "every sentence of a forecast comes true, and none is left out" {
       for spot in telling_spots(game) {
         var trial = copy game
         walk_ann_to(edit trial, spot)
-        forecast = trial.play("ann", "forecast")
-        sentences = forecast.lines().filter(line => line.contains("would")).map(line => "{line}")
+        sentences = predictions(trial.play("ann", "forecast"))
         expect sentences == hindsight(trial)
         told += sentences
       }
@@ -313,7 +307,7 @@ type Nudge = Int where -4 <= it <= 4
 data Planting { is_anns: Bool, east: Nudge, south: Nudge, hours_after: u8 }
 type Plantings = List<Planting> where it.size <= 8
 
-test "among anyone's fences, a forecast counts the sites that its own goes on to uncover and bury" (
+test "among anyone's fences, a forecast tells what its own goes on to do to sites and entrances" (
   seed: u64,
   earlier: Plantings,
   east: Nudge,
@@ -343,6 +337,5 @@ test "among anyone's fences, a forecast counts the sites that its own goes on to
   }
 
   walk_ann_to(edit game, proposed)
-  expect lines_about_sites(game.play("ann", "forecast"))
-    == lines_about_sites(hindsight(game).join("\n"))
+  expect predictions(game.play("ann", "forecast")) == hindsight(game)
 }

@@ -2,6 +2,7 @@
 import random
 import sha256
 import ./actions
+import ./buildings { Building }
 import ./city { City }
 import ./explorers { Name }
 import ./grid { Spot }
@@ -89,6 +90,17 @@ pub fn heard_by(edit game: Game, name: Name, event: fn(edit Game) fails Refusal)
   bookmark = game.state.news.end_for(name)
   event(edit game)
   game.state.news.since(name, bookmark).map(item => item.text)
+}
+
+pub fn count_of(count: Int, one: Str, many: Str) -> Text {
+  "{count} {if count == 1 { one } else { many }}"
+}
+
+// What a player should be told of an entrance that has this much sand on it.
+pub fn real_status(building: Building, depth: Int) -> Text {
+  over = depth - building.clearance
+  if over <= 0 { return "open" }
+  "under {count_of(depth, "foot", "feet")} of sand ({over} to clear)"
 }
 
 pub fn Game.wait_at_camp(edit self, name: Name, sign: Str) {

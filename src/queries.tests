@@ -1,4 +1,4 @@
-import ./games { new_game, solo_game }
+import ./games { Game, new_game, real_status, solo_game }
 
 test "`look` and `map` show the sand where it lies, across the edges of the desert" {
   var game = new_game(1)
@@ -57,6 +57,46 @@ test "the feet to clear count down to the hour that an entrance opens" {
   expect game.play("ann", "look").contains("{dyeworks} under 2 feet of sand (1 to clear).")
   game.pass_hours(1)
   expect game.play("ann", "look").contains("{dyeworks} open.")
+}
+
+// Any line of the reply that calls something open or under sand has to be about a found entrance,
+// and true of it. Returns the buildings that were spoken of.
+fn check_depths(edit game: Game, request: Str) -> List<Building> {
+  reply = game.play("ann", request)
+  sand = game.world().desert.sand
+  reply.lines().filter_map(line => {
+    if not ["under ", "is open", ", open"].any(words => line.contains(words)) { return none }
+    building: Building = Building.all.first_where(each => {
+      door = game.city.door(each).label()
+      line.contains("{each.title()} at {door} ") or line.starts_with("{each.title()}: at {door}")
+    }) else panic("that depth isn't an entrance's")
+
+    expect line.contains(real_status(building, sand.depth(game.city.door(building))))
+    building
+  })
+}
+
+test "every depth that's told is the real one, while any building is dug out and buried again" (
+  seed: u64,
+  target: Building,
+) {
+  var game = solo_game(seed, [])
+  door = game.city.door(target)
+  upwind = door.moved(game.world().desert.wind(), -2)
+  while not game.play("ann", "go {upwind.label()}").starts_with("You walk") { game.pass_hours(1) }
+  _ = game.play("ann", "fence")
+  game.pass_hours(20)
+
+  // A fence on the entrance itself makes the sand drift over it.
+  game.play_all("ann", ["pull", "go {target.name}", "fence"])
+  for _ in 0..24 {
+    for line in ["look", "leave", "atlas", "atlas {target.name}"] {
+      expect check_depths(edit game, line).has(target)
+    }
+
+    for line in ["map", "relics"] { _ = check_depths(edit game, line) }
+    game.pass_hours(1)
+  }
 }
 
 test "an explorer is left off other people's maps after 72 hours without acting" {
