@@ -25,6 +25,7 @@
 11. The depth of its sand only rules out ground that an explorer has seen. `map` and `forecast` rule out
     nothing.
 12. No two buildings share a spot, so a found entrance, open or buried, is never a site for another building.
+13. A depth that a player is told is the depth of that spot, now or as forecast.
 
 ## Other rules
 - The desert is 64 by 32 spots. Distances and bearings go the shortest way round, and on a tie that's

@@ -40,6 +40,9 @@ Then `go dyeworks`, `enter`, `copy`, and see the `atlas` for your next lead. `he
 command. Keep the `resume KEY` line that `join` gives you, since it's the only way to sign in again.
 If you lose it, join under another name.
 
+When a found entrance is buried, `look`, `atlas` and `forecast` give the depth of its spot, and the feet
+that have to go before it opens: "under 6 feet of sand (1 to clear)".
+
 A reply ends with an empty line. A refusal begins with `!`, and news, which comes between replies,
 with `*`.
 
@@ -144,7 +147,8 @@ should, and on the right things, is only tested.
 ### Only tested
 
 - What players read: the wording of inscriptions, all pictures, the number of possible sites that's
-  shown, the rest of a forecast, what's said about relics, and what the news says and when.
+  shown, the depth that's given for an entrance, the rest of a forecast, what's said about relics, and
+  what the news says and when.
 - What counts as idle: that each action restarts a hauler's 72 hours, and that reading doesn't.
 - That `forecast`, `fence`, `pull`, `enter` and `copy` aren't refused without cause, and that no command
   panics.

@@ -22,7 +22,7 @@ pub fn weather(desert: Desert) -> Text {
 pub fn door_status(desert: Desert, building: Building, door: Spot) -> Text {
   depth = desert.sand.depth(door)
   if building.is_open_under(depth) { return "open" }
-  "under {feet(depth - building.clearance)} of sand"
+  "under {feet(depth)} of sand ({depth - building.clearance} to clear)"
 }
 
 pub fn hours(count: Int) -> Text { count.with_noun("hour", "hours") }
