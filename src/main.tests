@@ -151,6 +151,26 @@ test "a discovery is told to everyone, and an escape only to whoever made it" {
   })
 }
 
+test "`news` has an explorer's own item before a later public one, also after a power failure" {
+  with_server(() => {
+    resume = join("ann")
+    _ = send("ann", "go 45 20\nfence")
+    while not send("ann", "look").contains("Day 1, 08:00") { wait(1s) }
+    _ = send("ann", "go dyeworks\nenter\ncopy")
+    swept = "Day 1, 08:00: Your fence at 45,20 has swept its ground bare.\n"
+    copied = "Day 1, 08:00: ann has copied the walls of the Dyeworks.\n"
+    expect send("ann", "news").ends_with("{swept}{copied}\n")
+
+    power_loss()
+    start([])
+    _ = send("later", resume)
+    expect send("later", "news").ends_with("{swept}{copied}\n")
+    _ = join("bob")
+    page = send("bob", "news")
+    expect page.contains(copied) and not page.contains(swept)
+  })
+}
+
 test "a newcomer finds the open door in sight of the camp, and hears of it as everyone does" {
   with_server(() => {
     _ = join("ann")
