@@ -1,9 +1,10 @@
 import sha256
 import ./buildings { Building }
 import ./explorers { Name }
-import ./games { Game, game_at_the_dyeworks, heard_by, new_game }
+import ./games { Game, game_at_the_dyeworks, heard_by, new_game, solo_game }
 import ./grid
 import ./protocol
+import ./phrases
 
 fn is_tower_open(game: Game) -> Bool {
   game.world().desert.sand.depth(game.city.door(:watchtower)) <= 5
@@ -139,6 +140,47 @@ test "`news` shows the last 20 items, oldest first, each with its time" {
 
   page = game.play("ann", "news")
   expect page.starts_with("Day 1, 10:00: item 10\n") and page.ends_with("\nDay 2, 05:00: item 29")
+}
+
+// "wait" stands for an hour.
+table Errand | lines: Str {
+  wait       | "wait"
+  copy_tower | "go watchtower,enter,copy"
+  copy_room  | "go dyeworks,enter,copy"
+  haul       | "go dyeworks,enter,take,go watchtower,enter,drop"
+  dig        | "n 4,fence"
+}
+
+test "`news` lists just what a player heard as it happened, in the same order" (
+  errands: [(Bool, Errand); 12],
+) {
+  // After the first seven hours, ann's fences are about to sweep their ground bare.
+  var game = solo_game(1, ["go 45 20", "fence", "go 48 20", "fence"])
+  game.join("bo")
+  names: List<Name> = ["ann", "bo"]
+  var lines = List<(Bool, Text)>.filled(7, (true, "wait"))
+  for (is_anns, errand) in errands {
+    lines += errand.lines.split(',').map(line => (is_anns, "{line}"))
+  }
+
+  var heard = names.map(_ => List<Text>())
+  for (is_anns, line) in lines {
+    bookmarks = names.map(name => game.state.news.end_for(name))
+    if line == "wait" {
+      game.pass_hours(1)
+    } else {
+      _ = game.play(if is_anns { "ann" } else { "bo" }, line) catch _ { continue }
+    }
+
+    now = phrases.clock(game.world().desert.hour)
+    for i, name in names {
+      heard[i] += game.state.news.since(name, bookmarks[i]).map(item => "{now}: {item.text}")
+    }
+  }
+
+  for i, name in names {
+    expect game.play(name, "news") == heard[i].last_items(20).join("\n")
+  }
 }
 
 type Step = join | walk(grid.Direction, protocol.Stride) | act(protocol.Action) | wait

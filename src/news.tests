@@ -1,0 +1,44 @@
+// `times` is enough to overflow an explorer's own feed in one step, and the public one in a few.
+type Times = Int where 1 <= it <= 40
+type Reader = ann | anna | bo
+type Step = announce(Times) | tell(Reader, Times) | catch_up(Reader) | wait
+
+// The model is one list of all that has happened. An item with no reader is public.
+data Event { reader: Reader?, hour: Size }
+
+// The positions of the events that are for this reader, and still kept.
+fn kept_for(reader: Reader, history: [Event]) -> List<Int> {
+  List.filled_by(history.size, at => at).filter(at => {
+    event = history[at]
+    newer = history[at + 1..].count(later => later.reader == event.reader)
+    if event.reader is none { newer < 100 } else { event.reader == reader and newer < 20 }
+  })
+}
+
+test "however far behind, a reader gets the news that's kept in the order that it happened" (
+  steps: [Step; 12],
+) {
+  var news = News(), history = List<Event>(), hour = 0
+  var last_read = Map<Reader, (Bookmark, Int)>()
+  for step in steps {
+    match step {
+      :announce(times) => for _ in 0..times {
+        news.announce(hour, "{history.size}")
+        history.push(Event { reader: none, hour })
+      }
+      :tell(reader, times) => for _ in 0..times {
+        news.tell(reader.name, hour, "{history.size}")
+        history.push(Event { reader, hour })
+      }
+      :catch_up(reader) => last_read[reader] = (news.end_for(reader.name), history.size)
+      :wait => hour += 1
+    }
+
+    for reader in Reader.all {
+      (bookmark, first_unread) = last_read.get(reader) else (Bookmark {}, 0)
+      unread = kept_for(reader, history).filter(at => at >= first_unread)
+      expect news.since(reader.name, bookmark).map(item => (item.hour, item.text))
+        == unread.map(at => (history[at].hour, "{at}"))
+    }
+  }
+}
