@@ -26,6 +26,8 @@
     nothing.
 12. No two buildings share a spot, so a found entrance, open or buried, is never a site for another building.
 13. A depth that a player is told is the depth of that spot, now or as forecast.
+14. News is told in the order that it happened, whether it's public or an explorer's own, and is in the same
+    order in `news` as for a connected player.
 
 ## Other rules
 - The desert is 64 by 32 spots. Distances and bearings go the shortest way round, and on a tie that's
@@ -82,6 +84,7 @@
 - After the last discovery, the city stays as it is, and the dunes go on. A new city takes a new data
   folder.
 - The latest 100 items of public news are kept, and 20 for each explorer. `news` shows the last 20.
+- Items that were saved before the order within an hour was kept have that hour's public ones first.
 - Anyone who can reach the port may join, and nothing is encrypted. Explorers don't expire, and whoever
   loses a key joins under another name.
 - Before signing in, a line that isn't `join`, `resume`, `help` or blank ends the connection. So do

@@ -148,7 +148,7 @@ should, and on the right things, is only tested.
 
 - What players read: the wording of inscriptions, all pictures, the number of possible sites that's
   shown, the depth that's given for an entrance, the rest of a forecast, what's said about relics, and
-  what the news says and when.
+  what the news says, when, and in what order.
 - What counts as idle: that each action restarts a hauler's 72 hours, and that reading doesn't.
 - That `forecast`, `fence`, `pull`, `enter` and `copy` aren't refused without cause, and that no command
   panics.

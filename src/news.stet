@@ -10,7 +10,9 @@ const private_items_kept = 20
 // No explorer can have this name.
 const public_feed = ""
 
-pub data Item { hour: Size, text: Text }
+// `public_so_far` is how many public items there had been, counting this one. It places an
+// explorer's own item among them. An item that was saved without it has only its hour to go by.
+pub data Item { hour: Size, text: Text, public_so_far: Int = 0 }
 
 // An item's key is its feed, and its number there, from 1.
 pub type News { items: store.Table<(Text, Int), Item> = store.Table() }
@@ -20,11 +22,13 @@ pub News is store.Tables
 pub fn News.new() -> News { News {} }
 
 pub fn News.announce(edit self, hour: Size, text: Str) {
-  @add(public_feed, Item { hour, text }, public_items_kept)
+  item = Item { hour, text, public_so_far: @latest(public_feed) + 1 }
+  @add(public_feed, item, public_items_kept)
 }
 
 pub fn News.tell(edit self, name: Name, hour: Size, text: Str) {
-  @add(name, Item { hour, text }, private_items_kept)
+  item = Item { hour, text, public_so_far: @latest(public_feed) }
+  @add(name, item, private_items_kept)
 }
 
 fn News.add(edit self, feed: Str, take item: Item, kept: Int) {
@@ -46,9 +50,11 @@ pub fn News.end_for(self, name: Name) -> Bookmark {
   Bookmark { in_public: @latest(public_feed), in_private: @latest(name) }
 }
 
+// In the order that they happened. The sort is stable, so an explorer's own items come just after
+// the public one whose count they share.
 pub fn News.since(self, name: Name, bookmark: Bookmark) -> List<Item> {
   unread = @after(public_feed, bookmark.in_public) + @after(name, bookmark.in_private)
-  unread.sorted_by(item => item.hour)
+  unread.sorted_by(item => (item.hour, item.public_so_far))
 }
 
 fn News.after(self, feed: Str, number: Int) -> List<Item> {

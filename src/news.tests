@@ -42,3 +42,16 @@ test "however far behind, a reader gets the news that's kept in the order that i
     }
   }
 }
+
+test "an older game's items keep their order, and come before new ones of the same hour" {
+  var news = News()
+  for hour in 7..=8 {
+    news.add("ann", Item { hour, text: "own {hour}" }, private_items_kept)
+    news.add(public_feed, Item { hour, text: "public {hour}" }, public_items_kept)
+  }
+
+  news.announce(8, "new public")
+  news.tell("ann", 8, "new own")
+  expect news.since("ann", Bookmark {}).map(item => item.text)
+    == ["public 7", "own 7", "public 8", "own 8", "new public", "new own"]
+}

@@ -33,7 +33,9 @@ test "a relic that's dropped inside the Watchtower is home for good" {
   var game = game_with_a_hauler()
   game.play_all("ann", ["s 2", "e 7", "enter"])
   expect game.play("ann", "drop").starts_with("The Dyeworks relic is home.\n")
-  expect game.play("ann", "news").count(": ann has brought the Dyeworks relic home.\n") == 1
+  page = game.play("ann", "news")
+  brought = ": ann has brought the Dyeworks relic home."
+  expect page.ends_with(brought) and page.count(brought) == 1
   expect game.play("ann", "drop") fails :not_hauling
   expect game.play("ann", "take") fails :home_for_good
   expect not game.play("ann", "leave").contains("relic")

@@ -51,9 +51,9 @@ fn rehearse_in_both(one: State, other: State, name: Name, action: Action) -> Out
   var scene = scene_of(one, name), other_scene = scene_of(other, name)
   _ = perform_in_both(edit scene, edit other_scene, name, action)
   (rehearsed, done) = rehearse(one, name, action)
-  prove identical(scene, rehearsed)
+  prove identical(scene, rehearsed) by { unfold rehearse }
   (other_rehearsed, _) = rehearse(other, name, action)
-  prove identical(other_scene, other_rehearsed)
+  prove identical(other_scene, other_rehearsed) by { unfold rehearse }
   done
 }
 
@@ -105,6 +105,9 @@ fn perform_in_both(edit one: Scene, edit other: Scene, name: Name, action: Actio
   if action is :go(goal) { return go_in_both(edit one, edit other, name, goal) }
   if action is :copy_walls { return copy_in_both(edit one, edit other, name) }
   if action is :enter { return enter_in_both(edit one, edit other, name) }
+  if action is :fence { return fence_in_both(edit one, edit other, name) }
+  if action is :take_relic { return take_in_both(edit one, edit other, name) }
+  if action is :drop_relic { return drop_in_both(edit one, edit other, name) }
   one.perform(name, action) == other.perform(name, action)
 }
 
@@ -125,6 +128,27 @@ fn enter_in_both(edit one: Scene, edit other: Scene, name: Name) -> Bool fails n
   }
 
   one.perform(name, :enter) == other.perform(name, :enter)
+}
+
+fn fence_in_both(edit one: Scene, edit other: Scene, name: Name) -> Bool fails nothing {
+  proved require scenes_look_alike(one, other)
+  claim result and scenes_look_alike(one, other)
+
+  one.perform(name, :fence) == other.perform(name, :fence)
+}
+
+fn take_in_both(edit one: Scene, edit other: Scene, name: Name) -> Bool fails nothing {
+  proved require scenes_look_alike(one, other)
+  claim result and scenes_look_alike(one, other)
+
+  one.perform(name, :take_relic) == other.perform(name, :take_relic)
+}
+
+fn drop_in_both(edit one: Scene, edit other: Scene, name: Name) -> Bool fails nothing {
+  proved require scenes_look_alike(one, other)
+  claim result and scenes_look_alike(one, other)
+
+  one.perform(name, :drop_relic) == other.perform(name, :drop_relic)
 }
 
 fn go_in_both(edit one: Scene, edit other: Scene, name: Name, goal: Goal) -> Bool fails nothing {
