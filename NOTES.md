@@ -1,12 +1,5 @@
 # Notes
 
-## Open questions
-- Should the last foot of sand count for every building? The ticket asks that it does, but the Archive,
-  Cistern, Forge, Hospice, Jail, Mint, Necropolis, Palace and Temple only show when they're bare. Under
-  1 foot, their real places look empty, and crossing those off would break rule 3. So for these nine it
-  still takes bare ground. To count it for them, they'd have to open, or be found, under 1 foot, and the
-  ticket says to leave that as it is.
-
 ## Rules that must always hold
 1. Sand is only moved. The desert's total never changes.
 2. Every inscription is true.
@@ -55,6 +48,8 @@
   distance, but a trail of whole ones leads from the Watchtower to every building.
 - The atlas rules out ground that was seen bare. Ground that was seen under 1 foot, with no open entrance
   on it, is ruled out for just the buildings that would be open under 1 foot. Only bare ground gets a `.`.
+- The Archive, Cistern, Forge, Hospice, Jail, Mint, Necropolis, Palace and Temple only show when they're bare,
+  so they keep their sites that were seen under 1 foot.
 - In a game that was saved before the last foot counted, that foot only counts once somebody sees it again.
 - Every entrance is on a street, so the atlas favors sites on charted streets, but keeps the others.
 - `go n`, `go s`, `go e` and `go w`, in either case, do just what `n`, `s`, `e` and `w` do, whatever has

@@ -17,7 +17,8 @@ Seed 1 is for the walkthrough below. Leave `--seed` out of a real game, since a 
 seeds until the dunes match, and then knows the city.
 
 Open the port only to people you trust. Anyone who can reach it may join, and nothing is encrypted.
-Explorers don't expire, so strangers could fill the game's 10,000 places for good.
+Explorers don't expire, so strangers could fill the game's 10,000 places for good. And a hauler who keeps
+acting may keep a relic for good, so that it never comes home.
 
 ## Playing
 

@@ -80,3 +80,7 @@ The first review's four questions still stand. These two are small.
 6. **Should `news` keep the order within an hour?** On seed 1, send `join ann`, `go 45 20` and `fence`. At 08:00,
    on hearing that the fence has swept its ground bare, send `go dyeworks`, `enter` and `copy`. `news` then lists
    the copy before the sweeping. Within an hour it puts public news before an explorer's own, and no page says so.
+
+## The owner's answers to both reviews
+All six questions are settled. 2, 5 and 6 were faults, and are fixed. For 1, 3 and 4 the game stays as it is:
+NOTES.md has the rule for the nine buildings, and README.md warns of a hauler who keeps a relic, and of `--seed`.
