@@ -61,7 +61,9 @@ fn hindsight(game: Game) -> List<Text> {
   var fenced = copy game, untouched = copy game, sentences = List<Text>()
   _ = fenced.play("ann", "fence")
   for fence in game.world().desert.fences {
-    if not fenced.world().desert.fences.has(fence) {
+    // A fence that's renewed in the hour that it was planted looks just as it did.
+    is_renewed = fence.spot == game.state.explorer("ann").spot
+    if is_renewed or not fenced.world().desert.fences.has(fence) {
       sentences.push("It would take the place of your fence at {fence.spot.label()}.")
     }
   }
@@ -258,6 +260,13 @@ test "a forecast counts what its fence adds to another, whoever owns that one" {
     Of the 191 possible sites for the School, it would uncover 1 and bury 0.
     """
   for name in ["ann", "cy"] { expect game.play(name, "forecast 46 20").ends_with(ending) }
+}
+
+test "a forecast on a fence that was just planted says that it would take its place" {
+  var game = opening_with_fences(["45,20"])
+  sentences = predictions(game.play("ann", "forecast"))
+  expect sentences.has("It would take the place of your fence at 45,20.")
+  expect sentences == hindsight(game)
 }
 
 test "a forecast counts the sites that are lost with the fence whose place it would take" {
