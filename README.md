@@ -41,8 +41,8 @@ Then `go dyeworks`, `enter`, `copy`, and see the `atlas` for your next lead. `he
 command. Keep the `resume KEY` line that `join` gives you, since it's the only way to sign in again.
 If you lose it, join under another name.
 
-When a found entrance is buried, `look`, `atlas` and `forecast` give the depth of its spot, and the feet
-that have to go before it opens: "under 6 feet of sand (1 to clear)".
+Where `look`, `atlas` or `forecast` says that an entrance is under sand, it gives the depth of that spot,
+and then the feet that have to go before it opens: "under 6 feet of sand (1 to clear)".
 
 A reply ends with an empty line. A refusal begins with `!`, and news, which comes between replies,
 with `*`.
