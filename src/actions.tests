@@ -1,4 +1,4 @@
-import ./games { new_game }
+import ./games { new_game, solo_game }
 
 test "walking uses up paces, and time gives them back" {
   var game = new_game(1)
@@ -34,6 +34,16 @@ test "any other start of a name means the building, and so does `atlas w`" {
   expect game.play("ann", "go wa").starts_with("You walk to 51,23.")
   for line in ["go d", "go ne"] { expect game.play("ann", line) fails :not_found_yet }
   expect game.play("ann", "atlas w").starts_with("Watchtower: at 51,23")
+}
+
+test "a reply says where a fence scours, which one it replaces, and when one comes down" {
+  var game = solo_game(1, ["go 45 20"])
+  expect game.play("ann", "fence")
+    .starts_with("You plant a fence. The wind starts to scour south to 45,25.\n")
+  game.play_all("ann", ["go 48 20", "fence", "go 51 20", "fence", "go 54 20"])
+  expect game.play("ann", "fence")
+    .starts_with("You replant your fence from 45,20. The wind starts to scour south to 54,25.\n")
+  expect game.play("ann", "pull").starts_with("Your fence comes down.\n")
 }
 
 test "a fence can be pulled from afar, but only by its owner" {

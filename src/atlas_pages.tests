@@ -1,5 +1,5 @@
 import ./atlas { without_thin_sand }
-import ./games { Game, game_with_a_fence_at, new_game, solo_game }
+import ./games { Game, game_with_a_fence_at, new_game, read_map, solo_game, whole_ruler }
 import ./world { with_atlas }
 
 test "a building's page marks each of its possible sites" {
@@ -14,34 +14,6 @@ test "a building's page marks each of its possible sites" {
     picture = game.play("bo", "atlas {building.name}").cut_text("? possible").0
     expect picture.count("?") + picture.count("X") == known.sites(building).size
   }
-}
-
-const whole_ruler = "   0    5    10   15   20   25   30   35   40   45   50   55   60"
-
-// Reads a close-up or a map of the whole desert by the numbers on its edges, as a player does.
-// Blank spots are left out.
-fn read_map(page: Str) -> Map<Spot, Text> {
-  lines = page.lines()
-  top = lines.find_where(line => line.get(2) == '|') else panic("there's no map")
-  ruler = lines[top - 1]
-  is_whole = ruler.starts_with(whole_ruler)
-
-  var marks = Map<Spot, Text>()
-  for line in lines.filter(each => each.get(2) == '|') {
-    y = line[..2].trim().to_int() else panic("no row number")
-    for at in 3..min(line.size, 3 + 64) {
-      if line[at] == ' ' { continue }
-      x = if is_whole {
-        at - 3
-      } else {
-        ruler[at - 1..at + 1].trim().to_int() else panic("no column")
-      }
-
-      marks[Spot { x, y }] = line[at..at + 1]
-    }
-  }
-
-  marks
 }
 
 fn spots_marked(marks: Map<Spot, Text>, signs: Str) -> Set<Spot> {
@@ -108,6 +80,26 @@ test "the atlas's own map has each find, street and searched spot where it reall
       expect mark == if known.searched.has(spot) { "." } else { " " }
     }
   }
+}
+
+test "the atlas draws a crossing of streets, and lists the finds and then the leads, best first" {
+  var game = game_with_a_fence_at("45,20")
+  game.pass_hours(8)
+  page = game.play("ann", "atlas")
+  marks = read_map(page)
+  for (x, y, mark) in [(44, 22, "|"), (44, 23, "+"), (45, 23, "-")] {
+    expect marks.get(Spot { x, y }) == mark
+  }
+
+  ending = """
+    Watchtower: at 51,23 on Sweepers' Alley, open
+    Dyeworks: at 44,21 on Copper Street, found by ann, open, 3 to copy
+    Kiln: 24 possible sites, try 57,23
+    Necropolis: 28 possible sites, try 51,16
+    Mint: 128 possible sites, try 48,9
+    School: 191 possible sites, try 44,30
+    """
+  expect page.ends_with("\n{ending}")
 }
 
 // ## Found entrances

@@ -130,3 +130,29 @@ pub fn Game.follow_the_atlas(edit self, name: Name) {
 
   @pass_hours(4)
 }
+
+pub const whole_ruler = "   0    5    10   15   20   25   30   35   40   45   50   55   60"
+
+// Reads a close-up or a map of the whole desert by the numbers on its edges, as a player does.
+// Blank spots are left out.
+pub fn read_map(page: Str) -> Map<Spot, Text> {
+  lines = page.lines()
+  top = lines.find_where(line => line.get(2) == '|') else panic("there's no map")
+  ruler = lines[top - 1]
+  is_whole = ruler.starts_with(whole_ruler)
+  width = if is_whole { 1 } else { 3 }
+
+  var marks = Map<Spot, Text>()
+  for line in lines.filter(each => each.get(2) == '|') {
+    y = line[..2].trim().to_int() else panic("no row number")
+    for column in 0..min((line.size - 3) / width, 64) {
+      at = 3 + column * width
+      mark = line[at..at + width].trim()
+      if mark.is_empty() { continue }
+      x = if is_whole { column } else { ruler[at..at + 3].trim().to_int() else panic("no column") }
+      marks[Spot { x, y }] = mark
+    }
+  }
+
+  marks
+}

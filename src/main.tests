@@ -64,6 +64,28 @@ test "a stranger's line closes the connection, and the lines after it aren't run
   })
 }
 
+test "`?` is short for `help`, and `l` and an empty line for `look`" {
+  with_still_server(() => {
+    _ = join("ann")
+    for (short, command) in [("?", "help"), ("l", "look"), ("", "look")] {
+      reply = send("ann", short)
+      expect reply == send("ann", command) and not reply.starts_with("!")
+    }
+  })
+}
+
+test "a fence at another spot is refused, and so is a walk of 0 or 16 paces" {
+  with_still_server(() => {
+    _ = join("ann")
+    expect send("ann", "fence 45 20")
+      == "! A fence goes where you stand. Walk there, and type: fence\n\n"
+    expect not send("ann", "look").contains("Your fence")
+    for line in ["n 0", "n 16"] {
+      expect send("ann", line) == "! Walk 1 to 15 paces that way, or type: go X Y\n\n"
+    }
+  })
+}
+
 test "a shutdown says goodbye, and doesn't wait for an idle player" {
   with_server(() => {
     _ = send("ann", "help")

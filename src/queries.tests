@@ -1,4 +1,4 @@
-import ./games { Game, new_game, real_status, solo_game }
+import ./games { Game, new_game, read_map, real_status, solo_game }
 
 test "`look` and `map` show the sand where it lies, across the edges of the desert" {
   var game = new_game(1)
@@ -97,6 +97,42 @@ test "every depth that's told is the real one, while any building is dug out and
     for line in ["map", "relics"] { _ = check_depths(edit game, line) }
     game.pass_hours(1)
   }
+}
+
+test "a fence is drawn across the wind that it was planted in, until it's replanted" {
+  var game = solo_game(1, ["go 45 20"])
+  planted = read_map(game.play("ann", "fence"))
+  for x in [44, 46] { expect planted.get(Spot { x, y: 20 }) == "-" }
+
+  game.pass_hours(24)
+  expect game.play("ann", "look")
+    .contains("\nYour fence at 45,20 lies along the wind, and falls in 12 hours.\n")
+  reply = game.play("ann", "fence")
+  expect reply.starts_with(
+    "You replant your fence from 45,20. The wind starts to scour west to 40,20.\n"
+  )
+  for y in [19, 21] { expect read_map(reply).get(Spot { x: 45, y }) == "|" }
+}
+
+test "`look` names the eight nearby explorers who acted last, and says if there are more" {
+  var game = solo_game(1, [])
+  for name in ["bb", "cc", "dd", "ee", "ff", "gg", "hh", "ii"] { game.join(name) }
+  expect game.play("ann", "look").lines().last()
+    == "Nearby: ii at 51,23, hh at 51,23, gg at 51,23, ff at 51,23, ee at 51,23, dd at 51,23, cc at 51,23, bb at 51,23."
+  game.join("jj")
+  expect game.play("ann", "look").lines().last()
+    == "Nearby: jj at 51,23, ii at 51,23, hh at 51,23, gg at 51,23, ff at 51,23, ee at 51,23, dd at 51,23, cc at 51,23 and more."
+}
+
+test "entering a room describes it, and counts what's left to copy" {
+  var game = solo_game(1, [])
+  reply = """
+    You climb in by the parapet.
+    You are inside the Watchtower.
+    Notches climb the stair, where the watch kept count of the sand.
+    The walls have 5 inscriptions that the atlas lacks. Type: copy
+    """
+  expect game.play("ann", "enter") == reply
 }
 
 test "an explorer is left off other people's maps after 72 hours without acting" {
