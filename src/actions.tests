@@ -21,7 +21,7 @@ test "nobody can walk to a building that hasn't been found" {
 
 test "`go` and a direction's letter walks one pace that way" {
   var game = new_game(1)
-  for line in ["enter", "copy"] { _ = game.play("ann", line) }
+  game.play_all("ann", ["enter", "copy"])
   expect game.play("ann", "go w").contains("You are at 50,23,")
   expect game.play("ann", "go n").contains("You are at 50,22,")
   expect game.play("ann", "GO E").contains("You are at 51,22,")
@@ -30,7 +30,7 @@ test "`go` and a direction's letter walks one pace that way" {
 
 test "any other start of a name means the building, and so does `atlas w`" {
   var game = new_game(1)
-  for line in ["enter", "copy", "w 3"] { _ = game.play("ann", line) }
+  game.play_all("ann", ["enter", "copy", "w 3"])
   expect game.play("ann", "go wa").starts_with("You walk to 51,23.")
   for line in ["go d", "go ne"] { expect game.play("ann", line) fails :not_found_yet }
   expect game.play("ann", "atlas w").starts_with("Watchtower: at 51,23")
@@ -77,7 +77,7 @@ test "only an open room can be entered, and only from inside can it be copied" {
 test "when the sand closes a room, those inside get out, and what they copied is kept" {
   var game = new_game(1)
   game.wait_at_camp("ann", "is open")
-  for line in ["enter", "copy"] { _ = game.play("ann", line) }
+  game.play_all("ann", ["enter", "copy"])
   copied = copy game.world().atlas.clues
 
   while game.play("bo", "look").contains("is open") {
@@ -92,7 +92,7 @@ test "when the sand closes a room, those inside get out, and what they copied is
 test "`leave` and every way of walking get an explorer out, even with no paces left" {
   var game = new_game(1)
   camp = game.world().camp().label()
-  for line in ["e 10", "w 10", "e 10", "w 10", "enter"] { _ = game.play("ann", line) }
+  game.play_all("ann", ["e 10", "w 10", "e 10", "w 10", "enter"])
   expect game.play("ann", "look").starts_with("You are inside")
 
   line = each("leave", "n", "west 15", "go south", "go 0 0", "go {camp}", "go watchtower")

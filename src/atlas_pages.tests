@@ -200,7 +200,7 @@ test "the last foot only counts once it's in an explorer's sight" {
   expect game.has_dyeworks_sites(24)
   _ = game.play("ann", "s 5")
   expect game.has_dyeworks_sites(22)
-  game.join("bob")
+  game.join("bo")
   expect game.has_dyeworks_sites(11)
 }
 

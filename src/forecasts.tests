@@ -26,9 +26,7 @@ fn read_picture(reply: Str, caption: Str) -> Map<Spot, Text> {
 test "a forecast comes true, in any wind, across a change of wind, and when a fence is reused" {
   var game = new_game(each(1, 2, 3, 4, 5, 6))
   game.pass_hours(each(0, 20, 50))
-  for _ in 0..each(0, 3) {
-    for line in ["fence", "e 2", "s"] { _ = game.play("ann", line) }
-  }
+  for _ in 0..each(0, 3) { game.play_all("ann", ["fence", "e 2", "s"]) }
 
   forecast = game.play("ann", "forecast")
   var untouched = copy game
@@ -145,7 +143,7 @@ test "every sentence of a forecast comes true, and none is left out" {
 
 test "a forecast from afar is the one that's given on the spot, and plants nothing" {
   var game = new_game(1)
-  for line in ["enter", "copy", "go 45 20"] { _ = game.play("ann", line) }
+  game.play_all("ann", ["enter", "copy", "go 45 20"])
   forecast = game.play("bo", "forecast 45 20")
   expect forecast == game.play("ann", "forecast")
   expect forecast.contains("A fence at 45,20, 8 hours from now:")
@@ -225,7 +223,7 @@ test "every foot that a fence sends anywhere is in the forecast's picture, or ha
 // The first hour of seed 1, once ann has copied the Watchtower's walls and planted these fences.
 fn opening_with_fences(spots: [Str]) -> Game {
   var game = new_game(1)
-  for line in ["enter", "copy"] { _ = game.play("ann", line) }
+  game.play_all("ann", ["enter", "copy"])
   for spot in spots {
     expect game.play("ann", "go {spot}").starts_with("You walk")
     _ = game.play("ann", "fence")
@@ -254,7 +252,7 @@ test "a forecast takes no credit for the sites that another fence uncovers" {
 
 test "a forecast counts what its fence adds to another, whoever owns that one" {
   var game = opening_with_fences(["45,20"])
-  game.state.join("cy", [0; 32])
+  game.join("cy")
   ending = """
     Of the 24 possible sites for the Dyeworks, it would uncover 3 and bury 0.
     Of the 191 possible sites for the School, it would uncover 1 and bury 0.
@@ -324,7 +322,7 @@ test "among anyone's fences, a forecast tells what its own goes on to do to site
 ) {
   var game = new_game(seed)
   game.wait_at_camp("ann", "Watchtower at {game.world().camp().label()} is open")
-  for line in ["enter", "copy"] { _ = game.play("ann", line) }
+  game.play_all("ann", ["enter", "copy"])
   lead = game.world().atlas.clues.last()?.subject else panic("the Watchtower's walls are blank")
   door = game.city.door(lead)
 

@@ -118,7 +118,7 @@ pub fn Game.follow_the_atlas(edit self, name: Name) {
   lines = page.lines()
   if lines.first_where(line => line.contains(", open, ")) is some(room) {
     if @play(name, "go {room.cut(':').0}").starts_with("You walk") {
-      for line in ["enter", "copy"] { _ = @play(name, line) }
+      @play_all(name, ["enter", "copy"])
     }
   } else {
     lead: Str =

@@ -56,9 +56,9 @@ test "a hauler who can't pay for a step stops for breath, unless it's also too d
 
 test "a fence cuts a pass through a dune" {
   var game = game_with_a_hauler()
-  game.join("bob")
+  game.join("bo")
   has_pass = each(false, true)
-  if has_pass { game.play_all("bob", ["go 42 20", "fence"]) }
+  if has_pass { game.play_all("bo", ["go 42 20", "fence"]) }
 
   game.pass_hours(6)
   outcome = if has_pass { "You walk to 41,21." } else { "The sand at 43,21 is too deep" }
@@ -196,7 +196,7 @@ fn Model.check_hour(edit self, edit game: Game) {
   expect game.play("ann", "relics") == @page(game.world())
 }
 
-type Player = ann | bob | cy
+type Player = ann | bo | cy
 type Door = Building where it is :dyeworks | :kiln | :watchtower
 
 type Step =
@@ -212,8 +212,8 @@ type Step =
 test "hauling agrees with a plain model" (steps: [(Player, Step); 24]) {
   set_time_limit(120s)
   var game = game_at_the_dyeworks(), model = Model {}
-  for name in ["bob", "cy"] { game.join(name) }
-  game.play_all("bob", ["go 57 20", "fence", "go 54 20", "fence", "go 57 23"])
+  for name in ["bo", "cy"] { game.join(name) }
+  game.play_all("bo", ["go 57 20", "fence", "go 54 20", "fence", "go 57 23"])
   game.pass_hours(12)
   for player in Player.all {
     model.walkers[player.name] = Walker { spot: game.state.explorer(player.name).spot, load: none }

@@ -187,8 +187,8 @@ test "`news` has an explorer's own item before a later public one, also after a 
     start([])
     _ = send("later", resume)
     expect send("later", "news").ends_with("{swept}{copied}\n")
-    _ = join("bob")
-    page = send("bob", "news")
+    _ = join("bo")
+    page = send("bo", "news")
     expect page.contains(copied) and not page.contains(swept)
   })
 }
@@ -270,7 +270,7 @@ fn serve_world(buried: World) -> u8 {
 test "a server sends the same bytes, wherever the undiscovered part of its city lies" {
   var game = new_game(1), rng = random.new(0)
   real = game.world()
-  for line in ["enter", "copy", "go 45 20", "fence"] { _ = game.play("ann", line) }
+  game.play_all("ann", ["enter", "copy", "go 45 20", "fence"])
   var deep = grid.all_spots()
   for _ in 0..24 {
     sand = game.world().desert.sand
@@ -455,14 +455,14 @@ fn enter_the_dyeworks() -> Text {
 test "a relic stays where it was after a power failure" {
   with_server(() => {
     resume = enter_the_dyeworks()
-    _ = join("bob")
-    (by_ann, by_bob, count, place) = each(
+    _ = join("bo")
+    (by_ann, by_bo, count, place) = each(
       ("take\ns 2\ne 7\nenter\ndrop", "look", 1, "home, brought by ann"),
-      ("take\ne 2\ndrop\nn 2", "go 46 21\ntake", 0, "hauled by bob, at 46,21"),
+      ("take\ne 2\ndrop\nn 2", "go 46 21\ntake", 0, "hauled by bo, at 46,21"),
       ("take\ne 2\ndrop", "look", 0, "lying at 46,21"),
     )
     _ = send("ann", by_ann)
-    heard = send("bob", by_bob)
+    heard = send("bo", by_bo)
     expect heard.count("* ann has brought the Dyeworks relic home.\n") == count
 
     power_loss()

@@ -17,9 +17,9 @@ test "a relic is taken from inside its room, once, and for no paces" {
   expect game.play("ann", "leave")
     .contains("with 40 paces in your legs.\nYou are hauling the Dyeworks relic.")
 
-  game.join("bob")
-  for line in ["go dyeworks", "enter"] { expect not game.play("bob", line).contains("hauling") }
-  expect game.play("bob", "take") fails :relic_gone
+  game.join("bo")
+  for line in ["go dyeworks", "enter"] { expect not game.play("bo", line).contains("hauling") }
+  expect game.play("bo", "take") fails :relic_gone
 }
 
 test "the Watchtower has no relic, and an unfound building's isn't listed" {
@@ -68,18 +68,18 @@ test "a dropped relic is marked on the maps, until anyone takes it" {
   expect game.play("ann", "look").contains("\n$ a dropped relic\n")
   for line in ["forecast", "atlas"] { expect not game.play("ann", line).contains("$") }
 
-  game.join("bob")
-  _ = game.play("bob", "go 46 21")
+  game.join("bo")
+  _ = game.play("bo", "go 46 21")
   expect mark_at(edit game, 46, 21) == '&'
-  taken = game.play("bob", "take")
+  taken = game.play("bo", "take")
   expect taken.starts_with("You take up the Dyeworks relic.") and taken.contains("with 33 paces")
-  expect game.play("ann", "relics").ends_with("\nDyeworks: hauled by bob, at 46,21")
+  expect game.play("ann", "relics").ends_with("\nDyeworks: hauled by bo, at 46,21")
 
   _ = game.play("ann", "go 46 21")
   expect game.play("ann", "take") fails :no_relic_here
   game.play_all("ann", ["go dyeworks", "enter"])
   expect game.play("ann", "take") fails :relic_gone
-  expect not game.play("bob", "e").contains("$")
+  expect not game.play("bo", "e").contains("$")
 }
 
 test "a building or a fence hides a dropped relic's mark, and a bare street doesn't" {
@@ -96,18 +96,18 @@ test "a building or a fence hides a dropped relic's mark, and a bare street does
 
 test "of two relics on one spot, the first alphabetically is taken, whichever was dropped first" {
   var game = game_with_a_hauler()
-  game.join("bob")
+  game.join("bo")
   game.play_all("ann", ["s 2", "e 7"])
-  game.play_all("bob", ["go 57 20", "fence", "go 54 20", "fence", "go 51 20", "fence"])
+  game.play_all("bo", ["go 57 20", "fence", "go 54 20", "fence", "go 51 20", "fence"])
   game.pass_hours(12)
-  game.play_all("bob", ["go kiln", "enter", "take", "go watchtower"])
+  game.play_all("bo", ["go kiln", "enter", "take", "go watchtower"])
 
-  names = each(["ann", "bob"], ["bob", "ann"])
+  names = each(["ann", "bo"], ["bo", "ann"])
   _ = game.play(names[0], "drop")
   expect game.play(names[1], "take") fails :hands_full
   _ = game.play(names[1], "drop")
   expect game.play("ann", "relics").ends_with("\nDyeworks: lying at 51,23\nKiln: lying at 51,23")
-  expect game.play("bob", "take").starts_with("You take up the Dyeworks relic.")
+  expect game.play("bo", "take").starts_with("You take up the Dyeworks relic.")
   expect game.play("ann", "take").starts_with("You take up the Kiln relic.")
 }
 
@@ -128,9 +128,9 @@ test "a hauler who is put out keeps the relic, until the hour that they're left 
   expect game.play("ann", "relics").ends_with("\nDyeworks: buried at 44,21")
   expect game.play("ann", "take") fails :relic_buried
 
-  game.join("bob")
+  game.join("bo")
   game.pass_hours(2)
-  expect game.play("bob", "news").count("ann has left the Dyeworks relic") == 1
+  expect game.play("bo", "news").count("ann has left the Dyeworks relic") == 1
 }
 
 test "an idle hauler's relic can be taken up again, where the sand is shallow" {
@@ -144,17 +144,17 @@ test "an idle hauler's relic can be taken up again, where the sand is shallow" {
   game.pass_hours(72)
   expect game.play("ann", "drop").starts_with("You set down the Dyeworks relic.")
   game.pass_hours(72)
-  game.join("bob")
-  expect game.play("bob", "look").ends_with("Nearby: ann at 46,21.")
+  game.join("bo")
+  expect game.play("bo", "look").ends_with("Nearby: ann at 46,21.")
 }
 
 test "a relic that's left inside the Watchtower lies on the surface, and isn't home" {
   var game = game_with_a_hauler()
   game.play_all("ann", ["go watchtower", "enter"])
-  game.join("bob")
+  game.join("bo")
   for _ in 0..73 {
     upwind = game.world().camp().moved(game.world().desert.wind(), -3)
-    game.play_all("bob", ["go {upwind.label()}", "fence"])
+    game.play_all("bo", ["go {upwind.label()}", "fence"])
     game.pass_hours(1)
   }
 

@@ -1,10 +1,9 @@
-import sha256
 import ./buildings { Building }
 import ./explorers { Name }
 import ./games { Game, game_at_the_dyeworks, heard_by, new_game, solo_game }
 import ./grid
-import ./protocol
 import ./phrases
+import ./protocol
 
 fn is_tower_open(game: Game) -> Bool {
   game.world().desert.sand.depth(game.city.door(:watchtower)) <= 5
@@ -13,9 +12,7 @@ fn is_tower_open(game: Game) -> Bool {
 test "everyone hears in the hour that a room is buried or opens again, until it has been copied" {
   var game = new_game(1), changes = 0
   is_copied = each(false, true)
-  if is_copied {
-    for line in ["enter", "copy", "leave"] { _ = game.play("ann", line) }
-  }
+  if is_copied { game.play_all("ann", ["enter", "copy", "leave"]) }
 
   for _ in 0..240 {
     was_open = is_tower_open(game)
@@ -79,7 +76,7 @@ test "each find is told once, at its real door, and the last is followed once by
 
 test "of two who see a door open in the same hour, whoever acted last gets the credit" {
   var game = new_game(1)
-  for line in ["go 45 20", "fence"] { _ = game.play("ann", line) }
+  game.play_all("ann", ["go 45 20", "fence"])
   _ = game.play("bo", each("go 45 20", "go 46 20"))
   game.pass_hours(1)
   last: Name = each("ann", "bo")
@@ -92,7 +89,7 @@ test "of two who see a door open in the same hour, whoever acted last gets the c
 test "whoever acted last gets the credit, even if a bystander acted in the same hour" {
   var game = new_game(1)
   _ = game.play("bo", "go 46 20")
-  for line in ["go 45 20", "fence"] { _ = game.play("ann", line) }
+  game.play_all("ann", ["go 45 20", "fence"])
   game.pass_hours(8)
   expect game.play("bo", "atlas dyeworks").contains("found by ann")
 }
@@ -101,7 +98,7 @@ test "the credit follows the order of joins and actions, whatever the names and 
   turns: [(u8, Bool); 4],
 ) {
   var game = new_game(1)
-  for line in ["go 57 20", "fence"] { _ = game.play("ann", line) }
+  game.play_all("ann", ["go 57 20", "fence"])
 
   // Everyone is in sight of the Kiln when the fence uncovers it.
   names: List<Name> = ["al", "ann", "bo", "zed"]
@@ -109,11 +106,7 @@ test "the credit follows the order of joins and actions, whatever the names and 
   for (who, waits) in turns {
     if game.world().atlas.finds.has(:kiln) { break }
     last = names[who % names.size]
-    if game.state.explorers.has(last) {
-      _ = game.play(last, "leave")
-    } else {
-      game.state.join(last, sha256.sha256(last))
-    }
+    if game.state.explorers.has(last) { _ = game.play(last, "leave") } else { game.join(last) }
 
     if waits { game.pass_hours(1) }
   }
@@ -125,7 +118,7 @@ test "the credit follows the order of joins and actions, whatever the names and 
 test "a door that opened with nobody in sight is found by whoever walks past" {
   var game = new_game(1)
   _ = game.play("bo", "go 20 10")
-  for line in ["go 45 20", "fence", "go 51 20"] { _ = game.play("ann", line) }
+  game.play_all("ann", ["go 45 20", "fence", "go 51 20"])
   game.pass_hours(20)
   expect game.play("ann", "go dyeworks") fails :not_found_yet
 
@@ -189,7 +182,7 @@ type Step = join | walk(grid.Direction, protocol.Stride) | act(protocol.Action) 
 fn game_with_an_unseen_door() -> Game {
   var game = new_game(1)
   _ = game.play("bo", "go 57 10")
-  for line in ["go 57 20", "fence", "go 0 20"] { _ = game.play("ann", line) }
+  game.play_all("ann", ["go 57 20", "fence", "go 0 20"])
   game.pass_hours(12)
   game
 }
@@ -224,7 +217,7 @@ test "whatever happens, all that shows to any explorer is in the atlas" (steps: 
     match step {
       :join => {
         newcomer: Name = "z".repeat(names.size)
-        game.state.join(newcomer, sha256.sha256(newcomer))
+        game.join(newcomer)
         names.push(newcomer)
       }
       :walk(direction, paces) => { _ = game.play(name, "{direction.name} {paces}") }
