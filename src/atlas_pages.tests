@@ -1,5 +1,5 @@
 import ./atlas { without_thin_sand }
-import ./games { Game, game_with_a_fence_at, new_game, read_map, solo_game, whole_ruler }
+import ./games { Game, game_with_fences_at, new_game, read_map, solo_game, whole_ruler }
 import ./world { with_atlas }
 
 test "a building's page marks each of its possible sites" {
@@ -83,7 +83,7 @@ test "the atlas's own map has each find, street and searched spot where it reall
 }
 
 test "the atlas draws a crossing of streets, and lists the finds and then the leads, best first" {
-  var game = game_with_a_fence_at("45,20")
+  var game = game_with_fences_at(["45,20"])
   game.pass_hours(8)
   page = game.play("ann", "atlas")
   marks = read_map(page)
@@ -143,7 +143,7 @@ fn Game.has_dyeworks_sites(edit self, count: Int) -> Bool {
 }
 
 test "a site is crossed off under 1 foot of sand, and not under 2" {
-  var game = game_with_a_fence_at("46,20")
+  var game = game_with_fences_at(["46,20"])
   strip = List.filled_by(5, i => Spot { x: 45, y: 21 + i })
   game.pass_hours(5)
   expect strip.all(spot => game.depth(spot) == 2)
@@ -158,7 +158,7 @@ test "a site is crossed off under 1 foot of sand, and not under 2" {
 }
 
 test "ground under 1 foot isn't marked as searched, and charts no street" {
-  var game = game_with_a_fence_at("46,20")
+  var game = game_with_fences_at(["46,20"])
   game.pass_hours(6)
   page = game.play("ann", "atlas")
   expect page.starts_with("The atlas has 1 of the 20 buildings, and 0 of the 15 streets.")
@@ -170,7 +170,7 @@ test "ground under 1 foot isn't marked as searched, and charts no street" {
 }
 
 test "the leads and the forecasts leave out the sites that were seen under 1 foot" {
-  var game = game_with_a_fence_at("46,20")
+  var game = game_with_fences_at(["46,20"])
   game.pass_hours(7)
   page = game.play("ann", "atlas")
   expect page.contains("\nDyeworks: 11 possible sites, try 44,23\n")
@@ -180,7 +180,7 @@ test "the leads and the forecasts leave out the sites that were seen under 1 foo
 }
 
 test "a site that was never bare stays crossed off when the sand returns" {
-  var game = game_with_a_fence_at("46,20")
+  var game = game_with_fences_at(["46,20"])
   middle = Spot { x: 46, y: 23 }
   for hour in 1..=11 {
     game.pass_hours(1)
@@ -193,7 +193,7 @@ test "a site that was never bare stays crossed off when the sand returns" {
 }
 
 test "the last foot only counts once it's in an explorer's sight" {
-  var game = game_with_a_fence_at("46,20")
+  var game = game_with_fences_at(["46,20"])
   _ = game.play("ann", "go 46 10")
   game.pass_hours(7)
   game.play_all("ann", ["map", "forecast 43 20"])
@@ -205,7 +205,7 @@ test "the last foot only counts once it's in an explorer's sight" {
 }
 
 test "an older game keeps its sites until somebody next sees them" {
-  var game = game_with_a_fence_at("46,20")
+  var game = game_with_fences_at(["46,20"])
   game.pass_hours(7)
   game.state.save_world(with_atlas(game.world(), without_thin_sand(game.world().atlas)))
   game.state.begin(1)

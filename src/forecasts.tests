@@ -1,5 +1,5 @@
 import ./clues
-import ./games { count_of, Game, new_game, real_status, solo_game }
+import ./games { count_of, Game, game_with_fences_at, new_game, real_status, solo_game, upwind_of }
 
 // Reads the picture under a caption, as each spot's three characters without their spaces.
 fn read_picture(reply: Str, caption: Str) -> Map<Spot, Text> {
@@ -108,14 +108,14 @@ fn telling_spots(game: Game) -> List<Spot> {
     .first_items(1)
   var spots = now.desert.fences.last_items(1).map(fence => fence.spot)
   for building in doors {
-    spots.extend([game.city.door(building), game.city.door(building).moved(now.desert.wind(), -3)])
+    spots.extend([game.city.door(building), upwind_of(game.city.door(building), now, paces: 3)])
   }
 
   spots
 }
 
 fn walk_ann_to(edit game: Game, spot: Spot) {
-  while not game.play("ann", "go {spot.label()}").starts_with("You walk") { game.pass_hours(1) }
+  while not game.go("ann", spot.label()) { game.pass_hours(1) }
 }
 
 test "every sentence of a forecast comes true, and none is left out" {
@@ -220,30 +220,18 @@ test "every foot that a fence sends anywhere is in the forecast's picture, or ha
   expect read_overflow(forecast) == outside
 }
 
-// The first hour of seed 1, once ann has copied the Watchtower's walls and planted these fences.
-fn opening_with_fences(spots: [Str]) -> Game {
-  var game = new_game(1)
-  game.play_all("ann", ["enter", "copy"])
-  for spot in spots {
-    expect game.play("ann", "go {spot}").starts_with("You walk")
-    _ = game.play("ann", "fence")
-  }
-
-  game
-}
-
 fn lines_about_sites(reply: Str) -> List<Text> {
   reply.lines().filter(line => line.contains("site")).map(line => "{line}")
 }
 
 test "a forecast counts the sites that its fence would uncover" {
-  var game = opening_with_fences([])
+  var game = game_with_fences_at([])
   expect lines_about_sites(game.play("ann", "forecast 45 20"))
     == ["Of the 24 possible sites for the Dyeworks, it would uncover 15 and bury 0."]
 }
 
 test "a forecast takes no credit for the sites that another fence uncovers" {
-  var game = opening_with_fences(["45,20"])
+  var game = game_with_fences_at(["45,20"])
   (line, moved) = each(("forecast 10 5", 70), ("forecast", 0))
   forecast = game.play("ann", line)
   expect lines_about_sites(forecast) == []
@@ -251,24 +239,24 @@ test "a forecast takes no credit for the sites that another fence uncovers" {
 }
 
 test "a forecast counts what its fence adds to another, whoever owns that one" {
-  var game = opening_with_fences(["45,20"])
-  game.join("cy")
+  var game = game_with_fences_at(["45,20"])
+  game.join("bo")
   ending = """
     Of the 24 possible sites for the Dyeworks, it would uncover 3 and bury 0.
     Of the 191 possible sites for the School, it would uncover 1 and bury 0.
     """
-  for name in ["ann", "cy"] { expect game.play(name, "forecast 46 20").ends_with(ending) }
+  for name in ["ann", "bo"] { expect game.play(name, "forecast 46 20").ends_with(ending) }
 }
 
 test "a forecast on a fence that was just planted says that it would take its place" {
-  var game = opening_with_fences(["45,20"])
+  var game = game_with_fences_at(["45,20"])
   sentences = predictions(game.play("ann", "forecast"))
   expect sentences.has("It would take the place of your fence at 45,20.")
   expect sentences == hindsight(game)
 }
 
 test "a forecast counts the sites that are lost with the fence whose place it would take" {
-  var game = opening_with_fences(["45,20", "35,20", "30,20"])
+  var game = game_with_fences_at(["45,20", "35,20", "30,20"])
   forecast = game.play("ann", "forecast 10 5")
   expect forecast.contains("It would take the place of your fence at 45,20.")
   expect forecast.ends_with(
@@ -277,7 +265,7 @@ test "a forecast counts the sites that are lost with the fence whose place it wo
 }
 
 test "a forecast doesn't set the buried sites off against the uncovered ones" {
-  var game = opening_with_fences(["46,20", "35,20", "30,20"])
+  var game = game_with_fences_at(["46,20", "35,20", "30,20"])
   ending = """
     Of the 24 possible sites for the Dyeworks, it would uncover 8 and bury 8.
     Of the 191 possible sites for the School, it would uncover 0 and bury 1.
@@ -286,7 +274,7 @@ test "a forecast doesn't set the buried sites off against the uncovered ones" {
 }
 
 test "a forecast speaks of a building's last possible site in the singular" {
-  start = opening_with_fences([]).world()
+  start = game_with_fences_at([]).world()
   var known = copy start.atlas
   bare = known.sites(:dyeworks).filter(site => site.label() != "44,21")
   _ = known.record([atlas.Sighting { surveyor: "ann", doors: [], streets: [], bare, thin: [] }])

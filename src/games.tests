@@ -36,10 +36,12 @@ pub fn solo_game(seed: u64, lines: [Str]) -> Game {
   game
 }
 
-// It's Day 1, 00:00. Ann has copied the Watchtower's walls, and stands alone by her fence at this
-// spot. The wind blows south.
-pub fn game_with_a_fence_at(spot: Str) -> Game {
-  solo_game(1, ["enter", "copy", "go {spot}", "fence"])
+// It's Day 1, 00:00, and the wind blows south. Ann, who is alone, has copied the Watchtower's
+// walls, and planted fences at these spots. She stands by the last.
+pub fn game_with_fences_at(spots: [Str]) -> Game {
+  var game = solo_game(1, ["enter", "copy"])
+  for spot in spots { expect game.fence_at("ann", spot) }
+  game
 }
 
 // It's Day 1, 08:00, and ann stands alone on the open Dyeworks at 44,21, with 40 paces. Copper
@@ -81,6 +83,27 @@ pub fn Game.act(edit self, name: Name, action: protocol.Action) -> Text {
   reply
 }
 
+// Returns whether the explorer got all the way there.
+pub fn Game.go(edit self, name: Name, goal: Str) -> Bool {
+  @play(name, "go {goal}").starts_with("You walk")
+}
+
+// Returns false, and plants nothing, if the explorer stops short.
+fn Game.fence_at(edit self, name: Name, spot: Str) -> Bool {
+  has_arrived = @go(name, spot)
+  if has_arrived { _ = @play(name, "fence") }
+  has_arrived
+}
+
+// Has an explorer plant a fence that will scour the spot, if they can get there.
+pub fn Game.fence_upwind_of(edit self, name: Name, spot: Spot, paces: Int = 2) -> Bool {
+  @fence_at(name, upwind_of(spot, @world(), paces).label())
+}
+
+pub fn upwind_of(spot: Spot, now: World, paces: Int = 2) -> Spot {
+  spot.moved(now.desert.wind(), -paces)
+}
+
 pub fn Game.pass_hours(edit self, hours: Int) {
   for _ in 0..hours { @state.pass_hour() }
 }
@@ -117,15 +140,12 @@ pub fn Game.follow_the_atlas(edit self, name: Name) {
   page = @play(name, "atlas")
   lines = page.lines()
   if lines.first_where(line => line.contains(", open, ")) is some(room) {
-    if @play(name, "go {room.cut(':').0}").starts_with("You walk") {
-      @play_all(name, ["enter", "copy"])
-    }
+    if @go(name, room.cut(':').0) { @play_all(name, ["enter", "copy"]) }
   } else {
     lead: Str =
       lines.first_where(line => line.contains("to copy") or line.contains(", try ")) else return
     site = spot_after(lead, ": at ") else spot_after(lead, ", try ") else panic("no spot")
-    upwind = site.moved(@world().desert.wind(), -3)
-    if @play(name, "go {upwind.label()}").starts_with("You walk") { _ = @play(name, "fence") }
+    _ = @fence_upwind_of(name, site, paces: 3)
   }
 
   @pass_hours(4)

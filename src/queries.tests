@@ -81,10 +81,7 @@ test "every depth that's told is the real one, while any building is dug out and
   target: Building,
 ) {
   var game = solo_game(seed, [])
-  door = game.city.door(target)
-  upwind = door.moved(game.world().desert.wind(), -2)
-  while not game.play("ann", "go {upwind.label()}").starts_with("You walk") { game.pass_hours(1) }
-  _ = game.play("ann", "fence")
+  while not game.fence_upwind_of("ann", game.city.door(target)) { game.pass_hours(1) }
   game.pass_hours(20)
 
   // A fence on the entrance itself makes the sand drift over it.

@@ -153,8 +153,7 @@ test "a relic that's left inside the Watchtower lies on the surface, and isn't h
   game.play_all("ann", ["go watchtower", "enter"])
   game.join("bo")
   for _ in 0..73 {
-    upwind = game.world().camp().moved(game.world().desert.wind(), -3)
-    game.play_all("bo", ["go {upwind.label()}", "fence"])
+    expect game.fence_upwind_of("bo", game.world().camp(), paces: 3)
     game.pass_hours(1)
   }
 
@@ -166,15 +165,14 @@ test "a relic that's left inside the Watchtower lies on the surface, and isn't h
 
 // Bo plants a fence upwind of the spot, if he can get there, and some hours pass.
 fn dig(edit game: Game, spot: Spot) {
-  upwind = spot.moved(game.world().desert.wind(), -2)
-  if game.play("bo", "go {upwind.label()}").starts_with("You walk") { _ = game.play("bo", "fence") }
+  _ = game.fence_upwind_of("bo", spot)
   game.pass_hours(3)
   expect game.world().desert.day() < 200
 }
 
 fn travel_and_enter(edit game: Game, building: Building) {
   door = game.city.door(building)
-  while not game.play("ann", "go {building.name}").starts_with("You walk") {
+  while not game.go("ann", building.name) {
     dig(edit game, game.state.explorer("ann").spot.next_toward(door))
   }
 

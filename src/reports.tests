@@ -42,8 +42,7 @@ test "everyone hears once that a room is buried or open, while it has its relic 
   game.join("bo")
   heard = heard_by(edit game, "bo", (edit now) => {
     now.pass_hours(42)
-    upwind = now.city.door(:dyeworks).moved(now.world().desert.wind(), -2)
-    now.play_all("bo", ["go {upwind.label()}", "fence"])
+    expect now.fence_upwind_of("bo", now.city.door(:dyeworks))
     now.pass_hours(8)
   })
 

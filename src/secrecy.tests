@@ -3,7 +3,7 @@
 import random
 import ./buildings { Building }
 import ./city { disguised }
-import ./games { Game, game_at_the_dyeworks, new_game }
+import ./games { Game, game_at_the_dyeworks, new_game, upwind_of }
 import ./news { Bookmark }
 import ./world { with_city }
 
@@ -83,7 +83,7 @@ test "nobody can tell a city from its twin, while a building is buried, dug out,
 
   // Ann walks out of sight, so the door opens with nobody there to see it.
   game.pass_hours(24 - game.world().desert.hour % 24)
-  upwind = game.city.door(target).moved(game.world().desert.wind(), -2)
+  upwind = upwind_of(game.city.door(target), game.world())
   lines: List<Text> = ["go {upwind.label()}", "forecast", "fence", "e 15"]
   for line in lines { check_turn(edit game, line, edit rng) }
   for _ in 0..16 { check_turn(edit game, "wait", edit rng) }

@@ -1,3 +1,5 @@
+import ./games { upwind_of }
+
 fn World.pass_hours(edit self, hours: Int) {
   for _ in 0..hours { @pass_hour() }
 }
@@ -9,7 +11,7 @@ fn World.look_from(edit self, name: Name, spot: Spot) -> List<Discovery> {
 // Plants a fence upwind of a door, and waits for it to do its work.
 fn World.uncover(edit self, building: Building) -> Spot {
   door = @city.door(building)
-  _ = @plant("ann", door.moved(@desert.wind(), -2))
+  _ = @plant("ann", upwind_of(door, self))
   @pass_hours(20)
   door
 }
@@ -73,7 +75,7 @@ test "trying to enter doesn't give a buried door away" {
 fn World.leave_one_foot_on(edit self, door: Spot) {
   for _ in 0..72 {
     if @desert.sand.depth(door) == 1 { return }
-    _ = @plant("ann", door.moved(@desert.wind(), -2))
+    _ = @plant("ann", upwind_of(door, self))
     @pass_hour()
   }
 
@@ -105,7 +107,7 @@ test "after any digs, a site is gone just if it's a found entrance, or was seen 
 ) {
   var world = World(seed), gone = Set<(Building, Spot)>()
   for dig in digs {
-    fence = world.city.door(dig.near).moved(world.desert.wind(), -2)
+    fence = upwind_of(world.city.door(dig.near), world)
     post = fence.moved(dig.watched_from, dig.paces % 10)
     _ = world.plant("ann", fence)
     for _ in 0..dig.hours {
