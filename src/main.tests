@@ -12,8 +12,14 @@ import ./world { with_city, World }
 
 with scenarios
 
-fn with_server(scenario: fn()) {
-  scenarios.run(main, settings: ["--listen", "127.0.0.1:8090", "--seed", "1"], scenario)
+// With an hour this long the game stands still, so that long waits are cheap.
+const endless_hour = "100h"
+
+// Without `hour`, an hour takes as long as it does by default.
+fn with_server(seed: Str = "1", hour: Str? = none, scenario: fn()) {
+  var settings: List<Str> = ["--listen", "127.0.0.1:8090", "--seed", seed]
+  if hour is some(length) { settings.extend(["--hour", length]) }
+  scenarios.run(main, settings: settings, scenario)
 }
 
 // Sends a line on the named connection, which stays open, and returns what comes back.
@@ -24,10 +30,26 @@ fn send(connection: Str, line: Str) -> Text {
 fn receive(connection: Str) -> Text { write_bytes(connection, "", 200ms).bytes().utf8_lossy() }
 
 // Joins on a connection of the same name, and returns the line that signs in again.
-fn join(name: Str) -> Text {
-  reply = send(name, "join {name}")
-  rest = reply.cut_text("keep this line: ").1 else panic("couldn't join")
+fn join(name: Str) -> Text { resume_line_in(send(name, "join {name}")) }
+
+fn resume_line_in(welcome: Str) -> Text {
+  rest = welcome.cut_text("keep this line: ").1 else panic("couldn't join")
   rest.cut('\n').0
+}
+
+fn wait_until(connection: Str, time: Str) {
+  while not send(connection, "look").contains(time) { wait(1s) }
+}
+
+fn enter_once_open(connection: Str) {
+  while not send(connection, "enter").contains("You are inside") { wait(5s) }
+}
+
+// The power fails, the server starts again, and the player signs in on the connection "later".
+fn resume_after_power_loss(resume: Str) {
+  power_loss()
+  start([])
+  expect send("later", resume).contains("Welcome back")
 }
 
 test "an explorer's key still works after a power failure, and no other does" {
@@ -65,7 +87,7 @@ test "a stranger's line closes the connection, and the lines after it aren't run
 }
 
 test "`?` is short for `help`, and `l` and an empty line for `look`" {
-  with_still_server(() => {
+  with_server(hour: endless_hour, () => {
     _ = join("ann")
     for (short, command) in [("?", "help"), ("l", "look"), ("", "look")] {
       reply = send("ann", short)
@@ -75,7 +97,7 @@ test "`?` is short for `help`, and `l` and an empty line for `look`" {
 }
 
 test "a fence at another spot is refused, and so is a walk of 0 or 16 paces" {
-  with_still_server(() => {
+  with_server(hour: endless_hour, () => {
     _ = join("ann")
     expect send("ann", "fence 45 20")
       == "! A fence goes where you stand. Walk there, and type: fence\n\n"
@@ -105,9 +127,7 @@ test "hours pass by themselves, and a restart loses neither them nor a walk" {
     walked = send("ann", "e 3")
     expect walked.contains("Day 1, 03:00.")
 
-    power_loss()
-    start([])
-    _ = send("later", resume)
+    resume_after_power_loss(resume)
     expect send("later", "look") == walked.cut('\n').1
     expect write_bytes("later", "quit\r\n", 1s).is_closed()
   })
@@ -150,7 +170,7 @@ test "a discovery is told to everyone, and an escape only to whoever made it" {
   with_server(() => {
     resume = join("ann")
     _ = join("bo")
-    while not send("ann", "enter").contains("You are inside") { wait(5s) }
+    enter_once_open("ann")
     _ = send("ann", "copy")
     expect receive("bo").ends_with("* ann has copied the walls of the Watchtower.\n")
 
@@ -166,9 +186,7 @@ test "a discovery is told to everyone, and an escape only to whoever made it" {
     expect heard_by_bo.count("has swept its ground bare") == 2
     expect not heard_by_ann.contains("Your fence") and not heard_by_bo.contains("You scramble")
 
-    power_loss()
-    start([])
-    _ = send("later", resume)
+    resume_after_power_loss(resume)
     expect send("later", "news").contains("You scramble out")
   })
 }
@@ -177,15 +195,13 @@ test "`news` has an explorer's own item before a later public one, also after a 
   with_server(() => {
     resume = join("ann")
     _ = send("ann", "go 45 20\nfence")
-    while not send("ann", "look").contains("Day 1, 08:00") { wait(1s) }
+    wait_until("ann", "Day 1, 08:00")
     _ = send("ann", "go dyeworks\nenter\ncopy")
     swept = "Day 1, 08:00: Your fence at 45,20 has swept its ground bare.\n"
     copied = "Day 1, 08:00: ann has copied the walls of the Dyeworks.\n"
     expect send("ann", "news").ends_with("{swept}{copied}\n")
 
-    power_loss()
-    start([])
-    _ = send("later", resume)
+    resume_after_power_loss(resume)
     expect send("later", "news").ends_with("{swept}{copied}\n")
     _ = join("bo")
     page = send("bo", "news")
@@ -210,7 +226,7 @@ test "when two copy a room at once, its inscriptions go into the atlas once" {
     names = ["ann", "bo"]
     for name in names {
       _ = join(name)
-      while not send(name, "enter").contains("You are inside") { wait(5s) }
+      enter_once_open(name)
     }
 
     replies = simulate(only: [], () => tasks.map(names, name => send(name, "copy")))
@@ -223,7 +239,7 @@ test "whatever fails, a copy that anyone heard of stays in the atlas" {
   with_server(() => {
     resume = join("ann")
     _ = join("bo")
-    while not send("ann", "enter").contains("You are inside") { wait(5s) }
+    enter_once_open("ann")
     heard = simulate(() => send("ann", "copy") + receive("bo"))
 
     _ = send("later", resume)
@@ -243,7 +259,7 @@ fn transcript(buried: World) -> Text {
     settings: ["--listen", "127.0.0.1:8090"],
     () => {
       welcome = send("ann", "join ann")
-      resume = (welcome.cut_text("keep this line: ").1 else panic("couldn't join")).cut('\n').0
+      resume = resume_line_in(welcome)
       heard += welcome.replace(resume, "resume KEY")
       for line in ["help", "join ann", "resume 0", "dig"] { heard += send("stranger", line) }
       for line in ["go mint", "copy", "dig", "enter", "copy", "go 45 20", "enter", "fence"] {
@@ -322,18 +338,9 @@ test "a request that's too fast does nothing, and stops nobody from leaving or q
   })
 }
 
-// The game stands still on this server, so that long waits are cheap.
-fn with_still_server(scenario: fn()) {
-  scenarios.run(
-    main,
-    settings: ["--listen", "127.0.0.1:8090", "--seed", "1", "--hour", "100h"],
-    scenario,
-  )
-}
-
 // A scene's clients all have one address, so test/addresses.py tries a second.
 test "an address may try to join 200 times in a day, and can still sign in after that" {
-  with_still_server(() => {
+  with_server(hour: endless_hour, () => {
     resume = join("ann")
     tries = send("new", "{"join ann\n".repeat(198)}join bo")
     expect tries.count("! That name is taken.") == 198 and tries.contains("Welcome, bo.")
@@ -357,7 +364,7 @@ fn expect_to_be_dropped_after(connection: Str, silence: Duration) {
 }
 
 test "a stranger is dropped after five minutes of silence, and a player after an hour" {
-  with_still_server(() => {
+  with_server(hour: endless_hour, () => {
     _ = join("ann")
     _ = receive("stranger")
     expect_to_be_dropped_after("stranger", 5m)
@@ -367,7 +374,7 @@ test "a stranger is dropped after five minutes of silence, and a player after an
 }
 
 test "hearing news doesn't keep a silent player connected" {
-  with_still_server(() => {
+  with_server(hour: endless_hour, () => {
     _ = join("ann")
     wait(30m - 500ms)
     _ = send("bo", "join bo\nenter\ncopy")
@@ -377,7 +384,7 @@ test "hearing news doesn't keep a silent player connected" {
 }
 
 test "a line may have 256 bytes and no more, before signing in and after" {
-  with_still_server(() => {
+  with_server(hour: endless_hour, () => {
     if each(false, true) { _ = join("ann") }
     expect not write_bytes("ann", "{"help".pad_end(256)}\n", 1s).is_closed()
     farewell = write_bytes("ann", "{"help".pad_end(257)}\n", 1s)
@@ -417,28 +424,24 @@ test "sites that were seen under 1 foot stay crossed off through new sand and a 
   with_server(() => {
     resume = join("ann")
     _ = send("ann", "enter\ncopy\ngo 46 20\nfence")
-    while not send("ann", "look").contains("Day 1, 07:00") { wait(1s) }
+    wait_until("ann", "Day 1, 07:00")
     expect send("ann", "pull").contains("Day 1, 07:00")
-    while not send("ann", "look").contains("Day 1, 11:00") { wait(1s) }
+    wait_until("ann", "Day 1, 11:00")
 
-    power_loss()
-    start([])
-    _ = send("later", resume)
+    resume_after_power_loss(resume)
     expect send("later", "atlas dyeworks").ends_with("Dyeworks: 11 possible sites, try 44,23\n\n")
   })
 }
 
 test "a found entrance is still no other building's site after a power failure" {
-  scenarios.run(main, settings: ["--listen", "127.0.0.1:8090", "--seed", "16"], () => {
+  with_server(seed: "16", () => {
     resume = join("ann")
     _ = send("ann", "enter\ncopy\ngo 52 12\nfence")
-    while not send("ann", "look").contains("Day 1, 05:00") { wait(1s) }
+    wait_until("ann", "Day 1, 05:00")
     pages = send("ann", "atlas\natlas lighthouse")
     expect pages.contains("\nLighthouse: 153 possible sites") and not pages.contains("try 53,12")
 
-    power_loss()
-    start([])
-    _ = send("later", resume)
+    resume_after_power_loss(resume)
     expect send("later", "atlas\natlas lighthouse") == pages
   })
 }
@@ -447,7 +450,7 @@ test "a found entrance is still no other building's site after a power failure" 
 fn enter_the_dyeworks() -> Text {
   resume = join("ann")
   _ = send("ann", "go 45 20\nfence\ngo 48 20\nfence\ngo 44 21")
-  while not send("ann", "look").contains("Day 1, 08:00") { wait(2s) }
+  wait_until("ann", "Day 1, 08:00")
   _ = send("ann", "enter")
   resume
 }
@@ -465,9 +468,7 @@ test "a relic stays where it was after a power failure" {
     heard = send("bo", by_bo)
     expect heard.count("* ann has brought the Dyeworks relic home.\n") == count
 
-    power_loss()
-    start([])
-    _ = send("later", resume)
+    resume_after_power_loss(resume)
     expect send("later", "relics") == "{count} of the 19 relics are home.\nDyeworks: {place}\n\n"
   })
 }
