@@ -10,10 +10,10 @@ import ./protocol { Action, Goal }
 import ./queries
 import ./refusal { Refusal }
 import ./relics { Relic, Whereabouts }
-import ./reports
 import ./sand { Sand }
+import ./scouting
 import ./state { save_turn, State }
-import ./world { Lookout, World }
+import ./world { World }
 
 // Returns the reply.
 pub fn run(edit state: State, name: Name, action: Action) -> Text {
@@ -149,7 +149,7 @@ fn walk(
   is_hauling = world.relics.is_hauling(name)
   world.leave(name)
   route = advance(edit explorer, destination, is_hauling, world.desert.sand, world.atlas)
-  reports.survey(edit world, edit news, lookouts_along(route, name))
+  scouting.look_around(edit world, edit news, scouting.lookouts_along(route, name))
   describe_walk(explorer.spot, destination, is_hauling, world.desert.sand)
 }
 
@@ -173,10 +173,6 @@ fn describe_walk(reached: Spot, destination: Spot, is_hauling: Bool, sand: Sand)
 
   left = reached.paces_to(destination)
   "You stop for breath, {left.with_noun("pace", "paces")} short of {destination.label()}."
-}
-
-pub fn lookouts_along(route: [Spot], name: Name) -> List<Lookout> {
-  route.map(spot => Lookout { name, spot })
 }
 
 pub fn destination_of(goal: Goal, from: Spot, atlas: Atlas) -> Spot {

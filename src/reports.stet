@@ -1,28 +1,16 @@
 // Decides what counts as news, and words it.
 import ./atlas { Discovery }
+import ./buildings { Building }
 import ./clues { Place }
 import ./desert { Desert }
 import ./fences { Fence }
 import ./news { News }
 import ./relics { Abandoned }
+import ./scouting
 import ./view { View }
 import ./world { Lookout, World }
-import ./buildings { Building }
 
-// Puts what the lookouts can see in the atlas, and tells everyone what's new.
-pub fn survey(edit world: World, edit news: News, lookouts: [Lookout]) {
-  hour = world.desert.hour
-  was_complete = world.atlas.is_complete()
-  announce(edit news, hour, world.survey(lookouts))
-  if world.atlas.is_complete() and not was_complete {
-    news.announce(
-      hour,
-      "Every building has been found. Let the sand come: the atlas keeps the city.",
-    )
-  }
-}
-
-fn announce(edit news: News, hour: Size, discoveries: [Discovery]) {
+pub fn report_discoveries(edit news: News, hour: Size, discoveries: [Discovery]) {
   for discovery in discoveries {
     news.announce(hour, match discovery {
       :building(name, Place { building, spot: door }) =>
@@ -31,6 +19,10 @@ fn announce(edit news: News, hour: Size, discoveries: [Discovery]) {
         "{name} has charted {street.name}, from {street.start.label()} to {street.end.label()}."
     })
   }
+}
+
+pub fn report_complete_atlas(edit news: News, hour: Size) {
+  news.announce(hour, "Every building has been found. Let the sand come: the atlas keeps the city.")
 }
 
 // Returns the world an hour later, and tells what happened in it.
@@ -51,7 +43,7 @@ pub fn next_hour(
 
   var next = now.an_hour_on()
   report_hour(edit news, now.view(), next.view())
-  survey(edit next, edit news, lookouts)
+  scouting.look_around(edit next, edit news, lookouts)
   prove identical(next.relics, now.relics)
   abandon_relics(edit next, edit news, abandoned)
   next

@@ -13,6 +13,7 @@ import ./queries
 import ./refusal { Refusal }
 import ./relics { Abandoned }
 import ./reports
+import ./scouting
 import ./state { Explorers, State }
 import ./world { Lookout, show_the_same, World }
 
@@ -87,7 +88,7 @@ pub fn hours_keep_the_secret(edit one: State, edit other: State) fails nothing {
     other.world(),
     edit news,
     edit other_news,
-    state.lookouts(one.explorers),
+    scouting.lookouts_among(one.explorers),
     state.abandoned_relics(one.explorers, one.world().relics, one.world().desert.hour + 1),
   )
 

@@ -8,6 +8,7 @@ import ./news { News }
 import ./refusal { Refusal }
 import ./relics { Abandoned, Relic, Relics }
 import ./reports
+import ./scouting
 import ./world { Lookout, World }
 
 const max_explorers = 10_000
@@ -166,7 +167,7 @@ pub fn State.pass_hour(edit self) {
 
   now = @world()
   abandoned = abandoned_relics(@explorers, now.relics, now.desert.hour + 1)
-  next = reports.next_hour(now, edit @news, lookouts(@explorers), abandoned)
+  next = reports.next_hour(now, edit @news, scouting.lookouts_among(@explorers), abandoned)
   @save_world(next)
 }
 
@@ -184,20 +185,6 @@ pub fn forecast_comes_true(edit state: State) -> Bool {
   }
 
   state.world().desert == predicted
-}
-
-// Every explorer keeps watch, even while their player is away. If several see something at once,
-// the credit goes to the one who acted last.
-pub fn lookouts(everyone: Explorers) -> List<Lookout> {
-  claim every lookout in result { everyone.row(lookout.name)?.spot == lookout.spot }
-
-  var taken = Set<Spot>(), watching = List<Lookout>()
-  for row in everyone.all_by(it => it.acted_at).reversed() {
-    spot = row.value().spot
-    if taken.add(spot) { watching.push(Lookout { name: row.key(), spot }) }
-  }
-
-  watching
 }
 
 // The relics whose haulers are left off the maps in this hour.
@@ -243,7 +230,7 @@ pub fn State.join(edit self, name: Name, key_hash: [u8; 32]) {
   var current = @world()
   spot = current.camp()
   save_turn(edit @explorers, name, Explorer { key_hash, spot, acted_at: current.desert.hour })
-  reports.survey(edit current, edit @news, [Lookout { name, spot }])
+  scouting.look_around(edit current, edit @news, [Lookout { name, spot }])
   @save_world(current)
 }
 

@@ -166,8 +166,14 @@ fn go_in_both(edit one: Scene, edit other: Scene, name: Name, goal: Goal) -> Boo
   is_hauling = one.world.relics.is_hauling(name)
   route =
     actions.advance(edit first.explorer, to, is_hauling, one.world.desert.sand, one.world.atlas)
-  lookouts = actions.lookouts_along(route, name)
-  survey_in_both(edit first.world, edit second.world, edit first.news, edit second.news, lookouts)
+  lookouts = scouting.lookouts_along(route, name)
+  look_around_in_both(
+    edit first.world,
+    edit second.world,
+    edit first.news,
+    edit second.news,
+    lookouts,
+  )
 
   told = one.perform(name, :go(goal))
   prove identical(one, first)
@@ -179,7 +185,7 @@ fn go_in_both(edit one: Scene, edit other: Scene, name: Name, goal: Goal) -> Boo
   told == other_told
 }
 
-fn survey_in_both(
+fn look_around_in_both(
   edit one: World,
   edit other: World,
   edit news: News,
@@ -192,8 +198,8 @@ fn survey_in_both(
 
   var first = copy one, second = copy other
   _ = world.surveys_agree(edit first, edit second, lookouts)
-  reports.survey(edit one, edit news, lookouts)
-  reports.survey(edit other, edit other_news, lookouts)
+  scouting.look_around(edit one, edit news, lookouts)
+  scouting.look_around(edit other, edit other_news, lookouts)
 }
 
 fn abandon_in_both(
@@ -229,7 +235,7 @@ fn next_hour_in_both(
   var second = other.an_hour_on(), second_news = copy other_news
   reports.report_hour(edit first_news, one.view(), first.view())
   reports.report_hour(edit second_news, other.view(), second.view())
-  survey_in_both(edit first, edit second, edit first_news, edit second_news, lookouts)
+  look_around_in_both(edit first, edit second, edit first_news, edit second_news, lookouts)
   abandon_in_both(edit first, edit second, edit first_news, edit second_news, abandoned)
 
   next = reports.next_hour(one, edit news, lookouts, abandoned)
@@ -244,7 +250,7 @@ fn next_hour_in_both(
 // What a newcomer's first look around would do, short of saving it.
 fn arrive(game: State, lookouts: [Lookout]) -> (World, News) {
   var seen = game.world(), news = copy game.news
-  reports.survey(edit seen, edit news, lookouts)
+  scouting.look_around(edit seen, edit news, lookouts)
   (seen, news)
 }
 
@@ -261,7 +267,7 @@ fn arrive_in_both(one: State, other: State, lookouts: [Lookout]) {
 
   var seen = one.world(), news = copy one.news
   var other_seen = other.world(), other_news = copy other.news
-  survey_in_both(edit seen, edit other_seen, edit news, edit other_news, lookouts)
+  look_around_in_both(edit seen, edit other_seen, edit news, edit other_news, lookouts)
   arrival = arrive(one, lookouts)
   prove identical(arrival.0, seen)
   prove identical(arrival.1, news)
