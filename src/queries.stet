@@ -6,6 +6,8 @@ import ./explorers { Explorer, Name }
 import ./fences { Fence }
 import ./forecasts
 import ./grid { Spot }
+import ./hauling
+import ./idleness
 import ./maps { Frame, Marks }
 import ./news { Bookmark }
 import ./phrases { clock, door_status, hours, weather }
@@ -15,7 +17,6 @@ import ./relics { Relic }
 import ./state { State }
 import ./view { View }
 import ./world { sight }
-import ./hauling
 
 const max_names_listed = 8
 const max_news_listed = 20
@@ -61,7 +62,8 @@ pub fn run(state: State, name: Name, query: Query) -> Text {
     :help => help
     :look => look(state, name)
     :map => {
-      marks = marks_for(world.view(), state.active_explorers(world.desert.hour), here)
+      marks =
+        marks_for(world.view(), idleness.active_explorers(state.explorers, world.desert.hour), here)
       relief = maps.relief(world.desert, world.atlas, marks)
       "{weather(world.desert)}\n{relief}"
     }
@@ -80,7 +82,12 @@ pub fn run(state: State, name: Name, query: Query) -> Text {
 pub fn look(state: State, name: Name) -> Text {
   world = state.world()
   if world.underground.get(name) is some(room) { return look_inside(world.view(), name, room) }
-  look_outside(world.view(), state.active_explorers(world.desert.hour), name, state.explorer(name))
+  look_outside(
+    world.view(),
+    idleness.active_explorers(state.explorers, world.desert.hour),
+    name,
+    state.explorer(name),
+  )
 }
 
 fn look_outside(view: View, active: [(Name, Spot)], name: Name, explorer: Explorer) -> Text {

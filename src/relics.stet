@@ -108,23 +108,23 @@ pub fn Relics.bring_home(edit self, name: Name, room: Building) -> Relic {
   relic
 }
 
-// A relic whose hauler has been idle for too long, and where they stand.
-pub data Abandoned { relic: Relic, hauler: Name, spot: Spot }
+// A hauler who has done nothing for too long, and where they stand.
+pub data IdleHauler { name: Name, relic: Relic, spot: Spot }
 
-pub fn Relics.abandon(edit self, abandoned: [Abandoned]) {
-  require abandoned.all(left => @whereabouts(left.relic) == :hauled(left.hauler))
-  claim @dropped_just(old self, abandoned)
+pub fn Relics.abandon(edit self, idlers: [IdleHauler]) {
+  require idlers.all(idler => @whereabouts(idler.relic) == :hauled(idler.name))
+  claim @dropped_just(old self, idlers)
 
-  for left in abandoned { @moved[left.relic] = :dropped(left.spot) }
+  for idler in idlers { @moved[idler.relic] = :dropped(idler.spot) }
 }
 
-// These relics lie where they were left, and no other moved.
-pub spec fn Relics.dropped_just(self, earlier: Relics, abandoned: [Abandoned]) -> Bool {
+// Their relics lie where they were left, and no other moved.
+pub spec fn Relics.dropped_just(self, earlier: Relics, idlers: [IdleHauler]) -> Bool {
   opaque
   every relic: Relic {
-    if any left in abandoned { left.relic == relic } {
-      any left in abandoned {
-        left.relic == relic and @whereabouts(relic) == :dropped(left.spot)
+    if any idler in idlers { idler.relic == relic } {
+      any idler in idlers {
+        idler.relic == relic and @whereabouts(relic) == :dropped(idler.spot)
       }
     } else {
       @whereabouts(relic) == earlier.whereabouts(relic)

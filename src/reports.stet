@@ -5,7 +5,7 @@ import ./clues { Place }
 import ./desert { Desert }
 import ./fences { Fence }
 import ./news { News }
-import ./relics { Abandoned }
+import ./relics { IdleHauler }
 import ./scouting
 import ./view { View }
 import ./world { Lookout, World }
@@ -26,15 +26,10 @@ pub fn report_complete_atlas(edit news: News, hour: Size) {
 }
 
 // Returns the world an hour later, and tells what happened in it.
-pub fn next_hour(
-  now: World,
-  edit news: News,
-  lookouts: [Lookout],
-  abandoned: [Abandoned],
-) -> World {
+pub fn next_hour(now: World, edit news: News, lookouts: [Lookout], idlers: [IdleHauler]) -> World {
   claim result.desert.hour == now.desert.hour + 1 and result.real_city() == now.real_city()
   claim result.desert == now.desert.an_hour_on()
-  claim result.relics.dropped_just(now.relics, abandoned)
+  claim result.relics.dropped_just(now.relics, idlers)
   claim every name, room in result.underground { now.underground.get(name) == room }
   claim every name, room in now.underground {
     result.underground.has(name)
@@ -45,7 +40,7 @@ pub fn next_hour(
   report_hour(edit news, now.view(), next.view())
   scouting.look_around(edit next, edit news, lookouts)
   prove identical(next.relics, now.relics)
-  abandon_relics(edit next, edit news, abandoned)
+  abandon_relics(edit next, edit news, idlers)
   next
 }
 
@@ -88,16 +83,16 @@ fn has_finished(fence: Fence, desert: Desert) -> Bool {
 }
 
 // Drops the idle haulers' relics, and tells everyone.
-pub fn abandon_relics(edit world: World, edit news: News, abandoned: [Abandoned]) {
-  claim world.relics.dropped_just(old world.relics, abandoned)
+pub fn abandon_relics(edit world: World, edit news: News, idlers: [IdleHauler]) {
+  claim world.relics.dropped_just(old world.relics, idlers)
   claim identical(world.underground, old world.underground)
 
-  report_abandoned(edit news, world.desert.hour, abandoned)
-  world.abandon_relics(abandoned)
+  report_abandoned(edit news, world.desert.hour, idlers)
+  world.abandon_relics(idlers)
 }
 
-fn report_abandoned(edit news: News, hour: Size, abandoned: [Abandoned]) {
-  for Abandoned { relic, hauler, spot } in abandoned {
-    news.announce(hour, "{hauler} has left the {relic.title()} relic at {spot.label()}.")
+fn report_abandoned(edit news: News, hour: Size, idlers: [IdleHauler]) {
+  for IdleHauler { name, relic, spot } in idlers {
+    news.announce(hour, "{name} has left the {relic.title()} relic at {spot.label()}.")
   }
 }

@@ -7,11 +7,12 @@ part proofs/secrecy
 import ./actions
 import ./explorers { Explorer, Name }
 import ./grid { Spot }
+import ./idleness
 import ./news { News }
 import ./protocol { Action, Goal, Query }
 import ./queries
 import ./refusal { Refusal }
-import ./relics { Abandoned }
+import ./relics { IdleHauler }
 import ./reports
 import ./scouting
 import ./state { Explorers, State }
@@ -89,7 +90,7 @@ pub fn hours_keep_the_secret(edit one: State, edit other: State) fails nothing {
     edit news,
     edit other_news,
     scouting.lookouts_among(one.explorers),
-    state.abandoned_relics(one.explorers, one.world().relics, one.world().desert.hour + 1),
+    idleness.idle_haulers(one.explorers, one.world().relics, one.world().desert.hour + 1),
   )
 
   one.pass_hour()

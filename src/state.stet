@@ -4,17 +4,15 @@ import server/store
 import ./desert { Desert }
 import ./explorers { Explorer, Name }
 import ./grid { Spot }
+import ./idleness
 import ./news { News }
 import ./refusal { Refusal }
-import ./relics { Abandoned, Relic, Relics }
+import ./relics { Relic }
 import ./reports
 import ./scouting
 import ./world { Lookout, World }
 
 const max_explorers = 10_000
-
-// An explorer who has done nothing for longer than this is left off the maps, and drops any relic.
-const active_hours = 72
 
 // The World is a table's only row, so that a change which leaves it alone doesn't write it.
 const world_key = 0
@@ -166,8 +164,8 @@ pub fn State.pass_hour(edit self) {
   }
 
   now = @world()
-  abandoned = abandoned_relics(@explorers, now.relics, now.desert.hour + 1)
-  next = reports.next_hour(now, edit @news, scouting.lookouts_among(@explorers), abandoned)
+  idlers = idleness.idle_haulers(@explorers, now.relics, now.desert.hour + 1)
+  next = reports.next_hour(now, edit @news, scouting.lookouts_among(@explorers), idlers)
   @save_world(next)
 }
 
@@ -185,31 +183,6 @@ pub fn forecast_comes_true(edit state: State) -> Bool {
   }
 
   state.world().desert == predicted
-}
-
-// The relics whose haulers are left off the maps in this hour.
-pub fn abandoned_relics(everyone: Explorers, held: Relics, hour: Size) -> List<Abandoned> {
-  claim every left in result {
-    held.whereabouts(left.relic) == :hauled(left.hauler)
-      and everyone.row(left.hauler) is some(idler)
-      and idler.spot == left.spot
-      and hour - idler.acted_at > 72
-  }
-
-  claim every relic: Relic {
-    if held.whereabouts(relic) is :hauled(name)
-        and everyone.row(name) is some(idler)
-        and hour - idler.acted_at > 72 {
-      any left in result { left.relic == relic }
-    }
-  }
-
-  relics.all.filter_map(relic => {
-    :hauled(name) = held.whereabouts(relic) else return none
-    explorer = hauler(everyone, name)
-    if explorer.acted_at >= first_active_hour(hour) { return none }
-    Abandoned { relic, hauler: name, spot: explorer.spot }
-  })
 }
 
 // ## Explorers
@@ -249,16 +222,6 @@ pub fn State.explorer(self, name: Name) -> Explorer {
 
 pub fn hauler(everyone: Explorers, name: Name) -> Explorer {
   everyone.get(name) else panic("only an explorer can haul a relic")
-}
-
-// Whoever last acted before this is idle.
-fn first_active_hour(now: Size) -> Int { now - active_hours }
-
-// The most recently active come first.
-pub fn State.active_explorers(self, hour: Size) -> List<(Name, Spot)> {
-  recent =
-    @explorers.all_by(it => it.acted_at).from((first_active_hour(hour), 0)).reversed().to_list()
-  recent.map(((name, explorer)) => (name, explorer.spot))
 }
 
 pub fn State.owner_of_key(self, key_hash: [u8; 32]) -> Name? {

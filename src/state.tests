@@ -57,5 +57,5 @@ test "a full expedition turns newcomers away, and its hours still pass" {
 
   expect state.join("late", sha256.sha256("late")) fails :camp_full
   state.pass_hour()
-  expect state.active_explorers(1).size == max_explorers
+  expect idleness.active_explorers(state.explorers, 1).size == max_explorers
 }

@@ -13,7 +13,7 @@ import ./explorers { Name }
 import ./fences { Fence }
 import ./grid { Spot }
 import ./refusal { Refusal }
-import ./relics { Abandoned, Relic, Relics }
+import ./relics { IdleHauler, Relic, Relics }
 import ./truth
 import ./view { View }
 
@@ -256,7 +256,7 @@ pub fn World.drop_relic(edit self, name: Name, spot: Spot) -> Relic {
   @relics.set_down(name, spot)
 }
 
-pub fn World.abandon_relics(edit self, abandoned: [Abandoned]) { @relics.abandon(abandoned) }
+pub fn World.abandon_relics(edit self, idlers: [IdleHauler]) { @relics.abandon(idlers) }
 
 // ## Looking around
 

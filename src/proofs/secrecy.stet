@@ -207,13 +207,13 @@ fn abandon_in_both(
   edit other: World,
   edit news: News,
   edit other_news: News,
-  abandoned: [Abandoned],
+  idlers: [IdleHauler],
 ) {
   proved require world.look_alike(one, other) and identical(news, other_news)
   claim world.look_alike(one, other) and identical(news, other_news)
 
-  reports.abandon_relics(edit one, edit news, abandoned)
-  reports.abandon_relics(edit other, edit other_news, abandoned)
+  reports.abandon_relics(edit one, edit news, idlers)
+  reports.abandon_relics(edit other, edit other_news, idlers)
 }
 
 fn next_hour_in_both(
@@ -222,7 +222,7 @@ fn next_hour_in_both(
   edit news: News,
   edit other_news: News,
   lookouts: [Lookout],
-  abandoned: [Abandoned],
+  idlers: [IdleHauler],
 ) -> (World, World) {
   proved require world.look_alike(one, other) and identical(news, other_news)
   proved require if one.an_hour_on() returns later and other.an_hour_on() returns other_later {
@@ -236,12 +236,12 @@ fn next_hour_in_both(
   reports.report_hour(edit first_news, one.view(), first.view())
   reports.report_hour(edit second_news, other.view(), second.view())
   look_around_in_both(edit first, edit second, edit first_news, edit second_news, lookouts)
-  abandon_in_both(edit first, edit second, edit first_news, edit second_news, abandoned)
+  abandon_in_both(edit first, edit second, edit first_news, edit second_news, idlers)
 
-  next = reports.next_hour(one, edit news, lookouts, abandoned)
+  next = reports.next_hour(one, edit news, lookouts, idlers)
   prove identical(next, first)
   prove identical(news, first_news)
-  other_next = reports.next_hour(other, edit other_news, lookouts, abandoned)
+  other_next = reports.next_hour(other, edit other_news, lookouts, idlers)
   prove identical(other_next, second)
   prove identical(other_news, second_news)
   (next, other_next)
