@@ -1,5 +1,6 @@
 // The requests that change something. Each edits a draft of the State, which is thrown away if the
-// request is refused.
+// request is refused. The server only calls `run`. The other public functions are public so that
+// the secrecy proofs can follow an action a step at a time.
 import ./atlas { Atlas }
 import ./explorers { Explorer, Name }
 import ./fences

@@ -6,6 +6,7 @@ import ./buildings { Building }
 import ./city { City }
 import ./explorers { Name }
 import ./grid { Spot }
+import ./hourly
 import ./protocol
 import ./queries
 import ./refusal { Refusal }
@@ -105,7 +106,7 @@ pub fn upwind_of(spot: Spot, now: World, paces: Int = 2) -> Spot {
 }
 
 pub fn Game.pass_hours(edit self, hours: Int) {
-  for _ in 0..hours { @state.pass_hour() }
+  for _ in 0..hours { hourly.pass_hour(edit @state) }
 }
 
 // The news that someone hears while something happens.
@@ -127,7 +128,7 @@ pub fn real_status(building: Building, depth: Int) -> Text {
 }
 
 pub fn Game.wait_at_camp(edit self, name: Name, sign: Str) {
-  while not @play(name, "go watchtower").contains(sign) { @state.pass_hour() }
+  while not @play(name, "go watchtower").contains(sign) { @pass_hours(1) }
 }
 
 fn spot_after(line: Str, prefix: Str) -> Spot? {

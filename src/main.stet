@@ -6,6 +6,7 @@ import tasks
 import server/listener
 import server/rules
 import server/saved_state
+import ./hourly
 import ./secrecy  // so that its claims are proved
 import ./state { database }
 import ./talk
@@ -22,7 +23,7 @@ data Options is cli.Cli {
 // An hour that can't be saved doesn't pass, and nor does time while the server is stopped.
 fn keep_time(hour: Duration) {
   while tasks.sleep(hour) is :woke {
-    database.change(rules.no_caller(), (state, _) => state.pass_hour()) catch e {
+    database.change(rules.no_caller(), (state, _) => hourly.pass_hour(edit state)) catch e {
       if not tasks.is_canceled() { Log.line("can't save an hour: {e}") }
     }
   }

@@ -1,4 +1,4 @@
-// Decides what counts as news, and words it.
+// Decides what counts as news, and words it. Nothing here changes the World.
 import ./atlas { Discovery }
 import ./buildings { Building }
 import ./clues { Place }
@@ -6,9 +6,7 @@ import ./desert { Desert }
 import ./fences { Fence }
 import ./news { News }
 import ./relics { IdleHauler }
-import ./scouting
 import ./view { View }
-import ./world { Lookout, World }
 
 pub fn report_discoveries(edit news: News, hour: Size, discoveries: [Discovery]) {
   for discovery in discoveries {
@@ -23,25 +21,6 @@ pub fn report_discoveries(edit news: News, hour: Size, discoveries: [Discovery])
 
 pub fn report_complete_atlas(edit news: News, hour: Size) {
   news.announce(hour, "Every building has been found. Let the sand come: the atlas keeps the city.")
-}
-
-// Returns the world an hour later, and tells what happened in it.
-pub fn next_hour(now: World, edit news: News, lookouts: [Lookout], idlers: [IdleHauler]) -> World {
-  claim result.desert.hour == now.desert.hour + 1 and result.real_city() == now.real_city()
-  claim result.desert == now.desert.an_hour_on()
-  claim result.relics.dropped_just(now.relics, idlers)
-  claim every name, room in result.underground { now.underground.get(name) == room }
-  claim every name, room in now.underground {
-    result.underground.has(name)
-      or result.desert.sand.depth(result.real_city().door(room)) > room.clearance
-  }
-
-  var next = now.an_hour_on()
-  report_hour(edit news, now.view(), next.view())
-  scouting.look_around(edit next, edit news, lookouts)
-  prove identical(next.relics, now.relics)
-  abandon_relics(edit next, edit news, idlers)
-  next
 }
 
 pub fn report_hour(edit news: News, before: View, after: View) {
@@ -82,16 +61,7 @@ fn has_finished(fence: Fence, desert: Desert) -> Bool {
   fence.catches(wind) and fence.wake(wind).all(spot => desert.sand.depth(spot) == 0)
 }
 
-// Drops the idle haulers' relics, and tells everyone.
-pub fn abandon_relics(edit world: World, edit news: News, idlers: [IdleHauler]) {
-  claim world.relics.dropped_just(old world.relics, idlers)
-  claim identical(world.underground, old world.underground)
-
-  report_abandoned(edit news, world.desert.hour, idlers)
-  world.abandon_relics(idlers)
-}
-
-fn report_abandoned(edit news: News, hour: Size, idlers: [IdleHauler]) {
+pub fn report_idle_haulers(edit news: News, hour: Size, idlers: [IdleHauler]) {
   for IdleHauler { name, relic, spot } in idlers {
     news.announce(hour, "{name} has left the {relic.title()} relic at {spot.label()}.")
   }

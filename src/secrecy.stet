@@ -7,6 +7,7 @@ part proofs/secrecy
 import ./actions
 import ./explorers { Explorer, Name }
 import ./grid { Spot }
+import ./hourly
 import ./idleness
 import ./news { News }
 import ./protocol { Action, Goal, Query }
@@ -93,16 +94,16 @@ pub fn hours_keep_the_secret(edit one: State, edit other: State) fails nothing {
     idleness.idle_haulers(one.explorers, one.world().relics, one.world().desert.hour + 1),
   )
 
-  one.pass_hour()
+  hourly.pass_hour(edit one)
   prove identical(one.saved_world(), some(next)) and identical(one.news, news) by {
-    unfold State.pass_hour
+    unfold hourly.pass_hour
   }
 
-  other.pass_hour()
+  hourly.pass_hour(edit other)
 
   // Without these two steps apart, the search is a long one.
-  prove identical(other.news, other_news) by { unfold State.pass_hour }
-  prove identical(other.saved_world(), some(other_next)) by { unfold State.pass_hour }
+  prove identical(other.news, other_news) by { unfold hourly.pass_hour }
+  prove identical(other.saved_world(), some(other_next)) by { unfold hourly.pass_hour }
 }
 
 // **No join's refusal or news depends on the secret,** apart from what shows from the camp.

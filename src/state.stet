@@ -1,14 +1,11 @@
 // What's saved, and the rules that every change to it has to follow.
 import server/saved_state
 import server/store
-import ./desert { Desert }
 import ./explorers { Explorer, Name }
 import ./grid { Spot }
-import ./idleness
 import ./news { News }
 import ./refusal { Refusal }
 import ./relics { Relic }
-import ./reports
 import ./scouting
 import ./world { Lookout, World }
 
@@ -131,58 +128,6 @@ pub fn State.save_world(edit self, take changed: World) {
   claim @worlds.differs_only_at(old @worlds, world_key)
 
   if @worlds.read(world_key, saved => saved == changed) != true { @worlds.put(world_key, changed) }
-}
-
-pub fn State.pass_hour(edit self) {
-  // **Whoever is put out stands above the entrance.**
-  claim if (old self).is_valid() {
-    every name, room in (old self).world().underground {
-      @explorer(name).spot == @world().real_city().door(room)
-    }
-  }
-
-  // Nobody is turned out of a building that's still open.
-  claim every name, room in (old self).world().underground {
-    @world().underground.has(name)
-      or @world().desert.sand.depth(@world().real_city().door(room)) > room.clearance
-  }
-
-  claim if (old self).is_valid() { @is_valid() }
-  claim @world().desert == (old self).world().desert.an_hour_on()
-
-  // **An hour moves no relic to another spot.** It drops just those whose haulers have gone idle.
-  claim every relic: Relic { @relic_spot(relic) == (old self).relic_spot(relic) }
-  claim every relic: Relic {
-    was = (old self).world().relics.whereabouts(relic)
-    if was is :hauled(name)
-        and @explorers.row(name) is some(idler)
-        and @world().desert.hour - idler.acted_at > 72 {
-      @world().relics.whereabouts(relic) == :dropped(idler.spot)
-    } else {
-      @world().relics.whereabouts(relic) == was
-    }
-  }
-
-  now = @world()
-  idlers = idleness.idle_haulers(@explorers, now.relics, now.desert.hour + 1)
-  next = reports.next_hour(now, edit @news, scouting.lookouts_among(@explorers), idlers)
-  @save_world(next)
-}
-
-// **The desert that's forecast is the one that eight hours bring.** Nothing calls this.
-pub fn forecast_comes_true(edit state: State) -> Bool {
-  claim result
-
-  start = state.world().desert
-  predicted = start.forecast()
-  for hour in 0..8 {
-    invariant state.saved_world() is some(now)
-      and now.desert == Desert.forecast.given(start).after(hour).future
-
-    state.pass_hour()
-  }
-
-  state.world().desert == predicted
 }
 
 // ## Explorers

@@ -2,6 +2,8 @@
 
 import sha256
 import ./games { game_with_a_hauler }
+import ./hourly
+import ./idleness
 
 fn broken_rule(before: State, make_edit: fn(edit State)) -> Text? {
   var after = copy before, tx = saved_state.fake_tx("", Moment.epoch())
@@ -56,6 +58,6 @@ test "a full expedition turns newcomers away, and its hours still pass" {
   }
 
   expect state.join("late", sha256.sha256("late")) fails :camp_full
-  state.pass_hour()
+  hourly.pass_hour(edit state)
   expect idleness.active_explorers(state.explorers, 1).size == max_explorers
 }

@@ -256,7 +256,12 @@ pub fn World.drop_relic(edit self, name: Name, spot: Spot) -> Relic {
   @relics.set_down(name, spot)
 }
 
-pub fn World.abandon_relics(edit self, idlers: [IdleHauler]) { @relics.abandon(idlers) }
+pub fn World.abandon_relics(edit self, idlers: [IdleHauler]) {
+  claim @relics.dropped_just(old @relics, idlers)
+  claim identical(@underground, old @underground)
+
+  @relics.abandon(idlers)
+}
 
 // ## Looking around
 

@@ -212,8 +212,10 @@ fn abandon_in_both(
   proved require world.look_alike(one, other) and identical(news, other_news)
   claim world.look_alike(one, other) and identical(news, other_news)
 
-  reports.abandon_relics(edit one, edit news, idlers)
-  reports.abandon_relics(edit other, edit other_news, idlers)
+  reports.report_idle_haulers(edit news, one.desert.hour, idlers)
+  one.abandon_relics(idlers)
+  reports.report_idle_haulers(edit other_news, other.desert.hour, idlers)
+  other.abandon_relics(idlers)
 }
 
 fn next_hour_in_both(
@@ -238,10 +240,10 @@ fn next_hour_in_both(
   look_around_in_both(edit first, edit second, edit first_news, edit second_news, lookouts)
   abandon_in_both(edit first, edit second, edit first_news, edit second_news, idlers)
 
-  next = reports.next_hour(one, edit news, lookouts, idlers)
+  next = hourly.next_hour(one, edit news, lookouts, idlers)
   prove identical(next, first)
   prove identical(news, first_news)
-  other_next = reports.next_hour(other, edit other_news, lookouts, idlers)
+  other_next = hourly.next_hour(other, edit other_news, lookouts, idlers)
   prove identical(other_next, second)
   prove identical(other_news, second_news)
   (next, other_next)
