@@ -40,27 +40,18 @@ pub fn State.new() -> State { State {} }
 pub State is saved_state.Stored {
   // A World's own methods are proved to keep these rules. This stops another taking its place.
   fn rules(before: State, after: State, edit tx: saved_state.Tx) {
-    sand_is_kept = after.worlds.all_changes(before.worlds, (_, earlier, later) => {
-      was = earlier else return true
-      later is some(now) and now.desert.sand.depths.sum() == was.desert.sand.depths.sum()
+    sand_is_kept = world_keeps(before, after, (was, now) => {
+      now.desert.sand.depths.sum() == was.desert.sand.depths.sum()
     })
 
     keeps_sand = tx.keeps_rule("the total of sand never changes", sand_is_kept)
     proved require keeps_sand
 
-    atlas_is_kept = after.worlds.all_changes(before.worlds, (_, earlier, later) => {
-      was = earlier else return true
-      later is some(now) and now.atlas.keeps(was.atlas)
-    })
-
+    atlas_is_kept = world_keeps(before, after, (was, now) => now.atlas.keeps(was.atlas))
     keeps_atlas = tx.keeps_rule("a discovery is never erased", atlas_is_kept)
     proved require keeps_atlas
 
-    home_is_kept = after.worlds.all_changes(before.worlds, (_, earlier, later) => {
-      was = earlier else return true
-      later is some(now) and now.relics.keeps_home(was.relics)
-    })
-
+    home_is_kept = world_keeps(before, after, (was, now) => now.relics.keeps_home(was.relics))
     keeps_home = tx.keeps_rule("a relic that's home stays home", home_is_kept)
     proved require keeps_home
 
@@ -69,6 +60,15 @@ pub State is saved_state.Stored {
       proved require if before.has_every_hauler() { after.has_every_hauler() }
     }
   }
+}
+
+// Whether a change keeps a rule about the World. Making the first one keeps any rule, and removing
+// it keeps none.
+inline fn world_keeps(before: State, after: State, rule: fn(World, World) -> Bool) -> Bool {
+  after.worlds.all_changes(before.worlds, (_, earlier, later) => {
+    was = earlier else return true
+    later is some(now) and rule(was, now)
+  })
 }
 
 // Whoever is in a building has its entrance as their spot, which is where they'll come out.
