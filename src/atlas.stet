@@ -60,13 +60,13 @@ fn Atlas.add_searched(edit self, spots: [Spot]) { @searched.extend(spots) }
 
 fn Atlas.add_seen_thin(edit self, spots: [Spot]) { @seen_thin.extend(spots) }
 
-// What one explorer sees from one spot.
+// What one explorer sees from one spot. `searched` and `seen_thin` mean what they do in an Atlas.
 pub data Sighting {
   surveyor: Name,
   doors: List<Place>,
   streets: List<Street>,
-  bare: List<Spot>,
-  thin: List<Spot>,  // under 1 foot of sand, with no entrance showing
+  searched: List<Spot>,
+  seen_thin: List<Spot>,
 }
 
 pub type Discovery = building(Name, Place) | street(Name, Street)
@@ -80,8 +80,8 @@ pub fn Atlas.record(edit self, sightings: [Sighting]) -> List<Discovery> {
     invariant @keeps(old self) and @adds_just(old self, sightings[..done])
 
     discoveries += @record_doors(seen.surveyor, seen.doors)
-    @add_searched(seen.bare)
-    @add_seen_thin(seen.thin)
+    @add_searched(seen.searched)
+    @add_seen_thin(seen.seen_thin)
     discoveries += @record_streets(seen.surveyor, seen.streets)
   }
 
@@ -104,11 +104,11 @@ spec fn Atlas.adds_just(self, earlier: Atlas, sightings: [Sighting]) -> Bool {
     }
     and every spot: Spot {
       @searched.has(spot)
-        == (earlier.searched.has(spot) or any seen in sightings { seen.bare.has(spot) })
+        == (earlier.searched.has(spot) or any seen in sightings { seen.searched.has(spot) })
     }
     and every spot: Spot {
       @seen_thin.has(spot)
-        == (earlier.seen_thin.has(spot) or any seen in sightings { seen.thin.has(spot) })
+        == (earlier.seen_thin.has(spot) or any seen in sightings { seen.seen_thin.has(spot) })
     }
 }
 

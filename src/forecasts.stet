@@ -74,7 +74,7 @@ fn sand_moved(fence: Spot, frame: Frame, fenced: Desert, unfenced: Desert) -> Li
 fn pictures(frame: Frame, fenced: Desert, unfenced: Desert, atlas: Atlas) -> List<Text> {
   var depths: List<Text> = ["Feet of sand, with it:"]
   var changes: List<Text> = ["The difference that it makes:"]
-  depths += maps.close_up(frame, fenced, atlas, maps.landmarks(fenced, atlas))
+  depths += maps.close_up(frame, fenced, atlas, maps.fences_and_finds(fenced, atlas))
   changes += frame.draw(spot => {
     change = gain(fenced, unfenced, spot)
     if change == 0 { "" } else if change > 0 { "+{change}" } else { "{change}" }

@@ -276,8 +276,10 @@ test "a forecast doesn't set the buried sites off against the uncovered ones" {
 test "a forecast speaks of a building's last possible site in the singular" {
   start = game_with_fences_at([]).world()
   var known = copy start.atlas
-  bare = known.sites(:dyeworks).filter(site => site.label() != "44,21")
-  _ = known.record([atlas.Sighting { surveyor: "ann", doors: [], streets: [], bare, thin: [] }])
+  searched = known.sites(:dyeworks).filter(site => site.label() != "44,21")
+  _ = known.record([
+    atlas.Sighting { surveyor: "ann", doors: [], streets: [], searched, seen_thin: [] },
+  ])
   expect lines_about_sites(describe(start.desert, known, "ann", Spot { x: 45, y: 20 }))
     == ["Of the 1 possible site for the Dyeworks, it would uncover 1 and bury 0."]
 }

@@ -11,8 +11,7 @@ pub const close_up_key = """
 // What's drawn in place of the ground at some spots.
 pub type Marks = Map<Spot, Text>
 
-// The fences, and the buildings that have been found.
-pub fn landmarks(desert: Desert, atlas: Atlas) -> Marks {
+pub fn fences_and_finds(desert: Desert, atlas: Atlas) -> Marks {
   var marks = Marks()
   for fence in desert.fences {
     for post in fence.posts() {

@@ -160,7 +160,7 @@ fn fence_status(desert: Desert, fence: Fence) -> Text {
 }
 
 fn marks_for(view: View, active: [(Name, Spot)], viewer: Spot) -> Marks {
-  var marks = maps.landmarks(view.desert, view.atlas)
+  var marks = maps.fences_and_finds(view.desert, view.atlas)
   for (_, spot) in active {
     if not marks.has(spot) { marks[spot] = "&" }
   }

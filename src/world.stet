@@ -318,7 +318,7 @@ pub fn World.survey(edit self, lookouts: [Lookout]) -> List<Discovery> {
 
   prove every seen in sightings {
     every building: Building {
-      if seen.bare.has(@city.door(building)) {
+      if seen.searched.has(@city.door(building)) {
         seen.doors.has(Place { building, spot: @city.door(building) })
       }
     }
@@ -332,7 +332,7 @@ pub fn World.survey(edit self, lookouts: [Lookout]) -> List<Discovery> {
 
   prove every building in Building.all {
     every seen in sightings {
-      @atlas.finds.has(building) or not seen.bare.has(@city.door(building))
+      @atlas.finds.has(building) or not seen.searched.has(@city.door(building))
     }
   }
 
@@ -359,11 +359,11 @@ fn World.sighting(self, lookout: Lookout) -> Sighting {
   claim result.doors == truth.doors_shown(@city, @desert.sand, lookout.spot)
     and result.surveyor == lookout.name
   claim every spot: Spot {
-    result.bare.has(spot) == truth.shows_ground(@desert.sand, spot, lookout.spot)
+    result.searched.has(spot) == truth.shows_ground(@desert.sand, spot, lookout.spot)
   }
 
   claim every spot: Spot {
-    result.thin.has(spot) == truth.shows_thin_sand(@city, @desert.sand, spot, lookout.spot)
+    result.seen_thin.has(spot) == truth.shows_thin_sand(@city, @desert.sand, spot, lookout.spot)
   }
 
   claim result.streets == truth.streets_shown(@city, @desert.sand, lookout.spot)
@@ -385,8 +385,8 @@ fn World.sighting(self, lookout: Lookout) -> Sighting {
     surveyor: lookout.name,
     doors,
     streets: @city.streets.filter(street => bare.any(spot => street.has(spot))),
-    bare,
-    thin: in_sight.filter(
+    searched: bare,
+    seen_thin: in_sight.filter(
       spot => @desert.sand.depth(spot) == 1 and doors.all(door => door.spot != spot)
     ),
   }
