@@ -3,7 +3,7 @@ import ./atlas { Atlas, Find }
 import ./buildings { Building }
 import ./grid { Spot }
 import ./maps { Frame, Marks }
-import ./phrases { door_status }
+import ./phrases { door_status, possible_sites }
 import ./streets
 import ./view { View }
 
@@ -75,8 +75,7 @@ fn describe_find(view: View, building: Building, find: Find) -> Text {
 }
 
 fn describe_lead(known: Atlas, building: Building, sites: [Spot]) -> Text {
-  count = sites.size.with_noun("possible site", "possible sites")
-  "{building.title()}: {count}, try {likeliest(known, sites).label()}"
+  "{building.title()}: {possible_sites(sites.size)}, try {likeliest(known, sites).label()}"
 }
 
 fn likeliest(known: Atlas, sites: [Spot]) -> Spot {

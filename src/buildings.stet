@@ -1,5 +1,9 @@
-// The buildings that every city has. `clearance` is the most sand that can lie at a building's
-// entrance without closing it. Each name begins with its own letter, which marks it on the maps.
+// The buildings that every city has.
+import ./desert { Desert }
+import ./grid { Spot }
+
+// `clearance` is the most sand that can lie at a building's entrance without closing it. Each name
+// begins with its own letter, which marks it on the maps.
 pub table Building | clearance: Size | entrance: Str | room: Str {
   archive          | 0               | "doorway"     | "Clay tablets fill the shelves, and most of them are complaints."
   bathhouse        | 1               | "archway"     | "Tiled fish swim round and round an empty pool."
@@ -27,6 +31,11 @@ pub table Building | clearance: Size | entrance: Str | room: Str {
 pub const landmark = Building.watchtower
 
 pub fn Building.is_open_under(self, depth: Size) -> Bool { depth <= @clearance }
+
+// Whether the building is open in this desert, if that's where its entrance is.
+pub fn Building.is_open_at(self, door: Spot, desert: Desert) -> Bool {
+  @is_open_under(desert.sand.depth(door))
+}
 
 pub fn Building.letter(self) -> Text { @name.first_bytes(1).upper_ascii() }
 

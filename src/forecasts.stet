@@ -7,7 +7,7 @@ import ./desert { Desert, forecast_hours }
 import ./explorers { Name }
 import ./grid { Spot }
 import ./maps { Frame }
-import ./phrases { door_status, feet, hours, weather }
+import ./phrases { door_status, feet, hours, possible_sites, weather }
 
 pub fn describe(now: Desert, atlas: Atlas, owner: Name, spot: Spot) -> Text {
   claim if succeeds {
@@ -116,11 +116,10 @@ fn effect_on(building: Building, fenced: Desert, unfenced: Desert, atlas: Atlas)
   uncovered = sites.count(site => is_open_only_in(building, site, fenced, unfenced))
   buried = sites.count(site => is_open_only_in(building, site, unfenced, fenced))
   if uncovered == 0 and buried == 0 { return none }
-  possible = sites.size.with_noun("possible site", "possible sites")
+  possible = possible_sites(sites.size)
   "Of the {possible} for the {building.title()}, it would uncover {uncovered} and bury {buried}."
 }
 
 fn is_open_only_in(building: Building, site: Spot, one: Desert, other: Desert) -> Bool {
-  building.is_open_under(one.sand.depth(site))
-    and not building.is_open_under(other.sand.depth(site))
+  building.is_open_at(site, one) and not building.is_open_at(site, other)
 }

@@ -20,7 +20,7 @@ pub fn fences_and_finds(desert: Desert, atlas: Atlas) -> Marks {
   }
 
   for building, find in atlas.finds {
-    is_open = building.is_open_under(desert.sand.depth(find.door))
+    is_open = building.is_open_at(find.door, desert)
     marks[find.door] = if is_open { building.letter() } else { building.letter().lower_ascii() }
   }
 

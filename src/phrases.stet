@@ -20,11 +20,13 @@ pub fn weather(desert: Desert) -> Text {
 }
 
 pub fn door_status(desert: Desert, building: Building, door: Spot) -> Text {
+  if building.is_open_at(door, desert) { return "open" }
   depth = desert.sand.depth(door)
-  if building.is_open_under(depth) { return "open" }
   "under {feet(depth)} of sand ({depth - building.clearance} to clear)"
 }
 
 pub fn hours(count: Int) -> Text { count.with_noun("hour", "hours") }
 
 pub fn feet(count: Int) -> Text { count.with_noun("foot", "feet") }
+
+pub fn possible_sites(count: Int) -> Text { count.with_noun("possible site", "possible sites") }

@@ -28,8 +28,8 @@ pub fn report_hour(edit news: News, before: View, after: View) {
 
   // Once a room has been copied and its relic taken, its coming and going would only be noise.
   for building, find in before.atlas.finds {
-    was_open = building.is_open_under(before.desert.sand.depth(find.door))
-    is_open = building.is_open_under(after.desert.sand.depth(find.door))
+    was_open = building.is_open_at(find.door, before.desert)
+    is_open = building.is_open_at(find.door, after.desert)
     if is_open == was_open or not is_worth_a_visit(after, building) { continue }
     news.announce(
       hour,

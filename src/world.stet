@@ -143,7 +143,7 @@ pub fn World.an_hour_on(self) -> World {
 }
 
 fn empty_closed_rooms(edit underground: Map<Name, Building>, known: Atlas, now: Desert) {
-  underground.retain((_, room) => room.is_open_under(now.sand.depth(known.finds[room].door)))
+  underground.retain((_, room) => room.is_open_at(known.finds[room].door, now))
 }
 
 // ## Rooms
@@ -407,7 +407,7 @@ fn spots_in_sight(from: Spot) -> List<Spot> {
 }
 
 fn World.is_open(self, building: Building) -> Bool {
-  building.is_open_under(@desert.sand.depth(@city.door(building)))
+  building.is_open_at(@city.door(building), @desert)
 }
 
 // ## When players can't tell two worlds apart
