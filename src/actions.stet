@@ -6,9 +6,9 @@ import ./explorers { Explorer, Name }
 import ./fences
 import ./grid { Spot }
 import ./hauling
+import ./look_pages
 import ./news { News }
 import ./protocol { Action, Goal }
-import ./queries
 import ./refusal { Refusal }
 import ./relics { Relic, Whereabouts }
 import ./sand { Sand }
@@ -88,7 +88,7 @@ spec fn is_own_doing(was: Whereabouts, now: Whereabouts, name: Name, action: Act
 }
 
 pub fn with_look(state: State, name: Name, action: Action, take reply: Text) -> Text {
-  if action is :copy_walls { reply } else { "{reply}\n{queries.look(state, name)}" }
+  if action is :copy_walls { reply } else { "{reply}\n{look_pages.look(state, name)}" }
 }
 
 pub fn perform(

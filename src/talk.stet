@@ -6,6 +6,7 @@ import server/rate
 import server/rules
 import ./actions
 import ./explorers { Name }
+import ./look_pages
 import ./news { Bookmark }
 import ./protocol
 import ./queries
@@ -34,7 +35,10 @@ pub fn handle_connection(edit connection: listener.Connection) {
   reply(edit connection, greeting)
   (name, bookmark) = admit(edit connection) else return
   connection.idle_timeout = signed_in_idle_timeout
-  reply(edit connection, "{queries.look(database.state(), name)}\nType help to learn how to play.")
+  reply(
+    edit connection,
+    "{look_pages.look(database.state(), name)}\nType help to learn how to play.",
+  )
   play(edit connection, name, bookmark)
 }
 
