@@ -31,49 +31,6 @@ pub fn map(view: View, everyone: Explorers, viewer: Spot) -> Text {
   "{weather(view.desert)}\n{maps.relief(view.desert, view.atlas, marks)}"
 }
 
-fn look_outside(view: View, active: [(Name, Spot)], name: Name, explorer: Explorer) -> Text {
-  paces = explorer.paces_at(view.desert.hour)
-
-  var lines: List<Text> = [weather(view.desert)]
-  picture = maps.close_up(
-    Frame.around(explorer.spot, sight),
-    view.desert,
-    view.atlas,
-    marks_for(view, active, explorer.spot),
-  )
-  lines += picture
-  lines.push(maps.close_up_key)
-  if picture.any(row => row.contains("$")) { lines.push("$ a dropped relic") }
-  lines.push(
-    "You are at {explorer.spot.label()}, with {paces.with_noun("pace", "paces")} in your legs."
-  )
-  if view.relics.hauled_by(name) is some(relic) { lines.push(relic_pages.in_hand(relic)) }
-
-  for fence in view.desert.fences {
-    if fence.owner == name { lines.push(fence_status(view.desert, fence)) }
-  }
-
-  in_sight = Set.of(explorer.spot.within(sight))
-  for building, find in view.atlas.finds {
-    if in_sight.has(find.door) {
-      lines.push(
-        "The {building.entrance} of the {building.title()} at {find.door.label()} is {door_status(view.desert, building, find.door)}."
-      )
-    }
-  }
-
-  company = active.filter(((other, spot)) => other != name and in_sight.has(spot))
-  if not company.is_empty() {
-    names =
-      company.first_items(max_names_listed).map(((other, spot)) => "{other} at {spot.label()}")
-    lines.push(
-      "Nearby: {names.join(", ")}{if company.size > names.size { " and more" } else { "" }}."
-    )
-  }
-
-  lines.join("\n")
-}
-
 fn look_inside(view: View, name: Name, room: Building) -> Text {
   uncopied = view.count_uncopied(room)
   walls = if uncopied == 0 {
@@ -88,6 +45,31 @@ fn look_inside(view: View, name: Name, room: Building) -> Text {
   lines.join("\n")
 }
 
+fn look_outside(view: View, active: [(Name, Spot)], name: Name, explorer: Explorer) -> Text {
+  here = explorer.spot
+  in_sight = Set.of(here.within(sight))
+  paces = explorer.paces_at(view.desert.hour)
+
+  var lines: List<Text> = [weather(view.desert)]
+  lines += picture_and_key(view, active, here)
+  lines.push("You are at {here.label()}, with {paces.with_noun("pace", "paces")} in your legs.")
+  if view.relics.hauled_by(name) is some(relic) { lines.push(relic_pages.in_hand(relic)) }
+  lines += own_fences(view.desert, name)
+  lines += entrances_in(in_sight, view)
+  if company_in(in_sight, active, name) is some(line) { lines.push(line) }
+  lines.join("\n")
+}
+
+fn picture_and_key(view: View, active: [(Name, Spot)], viewer: Spot) -> List<Text> {
+  frame = Frame.around(viewer, sight)
+  marks = marks_for(view, active, viewer)
+  maps.close_up(frame, view.desert, view.atlas, marks) + maps.close_up_key(frame, marks)
+}
+
+fn own_fences(desert: Desert, name: Name) -> List<Text> {
+  desert.fences.filter(fence => fence.owner == name).map(fence => fence_status(desert, fence))
+}
+
 fn fence_status(desert: Desert, fence: Fence) -> Text {
   wake = fence.wake(desert.wind())
   bare = wake.count(spot => desert.sand.depth(spot) == 0)
@@ -100,6 +82,21 @@ fn fence_status(desert: Desert, fence: Fence) -> Text {
   "Your fence at {fence.spot.label()} {work}, and falls in {hours(fence.falls_at - desert.hour)}."
 }
 
+fn entrances_in(in_sight: Set<Spot>, view: View) -> List<Text> {
+  view.atlas.finds.filter_map((building, find) => {
+    if not in_sight.has(find.door) { return none }
+    status = door_status(view.desert, building, find.door)
+    "The {building.entrance} of the {building.title()} at {find.door.label()} is {status}."
+  })
+}
+
+fn company_in(in_sight: Set<Spot>, active: [(Name, Spot)], viewer: Name) -> Text? {
+  company = active.filter(((other, spot)) => other != viewer and in_sight.has(spot))
+  if company.is_empty() { return none }
+  names = company.first_items(max_names_listed).map(((other, spot)) => "{other} at {spot.label()}")
+  "Nearby: {names.join(", ")}{if company.size > names.size { " and more" } else { "" }}."
+}
+
 fn marks_for(view: View, active: [(Name, Spot)], viewer: Spot) -> Marks {
   var marks = maps.fences_and_finds(view.desert, view.atlas)
   for (_, spot) in active {
@@ -108,7 +105,7 @@ fn marks_for(view: View, active: [(Name, Spot)], viewer: Spot) -> Marks {
 
   for relic in relics.all {
     if view.relics.whereabouts(relic) is :dropped(spot) and not marks.has(spot) {
-      marks[spot] = "$"
+      marks[spot] = maps.relic_mark
     }
   }
 

@@ -3,13 +3,10 @@ import ./atlas { Atlas }
 import ./desert { Desert }
 import ./grid { Direction, Spot }
 
-pub const close_up_key = """
-  Numbers are feet of sand.  . bare ground  # street  | - fence
-  @ you  & explorer  W an open building  w a buried one
-  """
-
 // What's drawn in place of the ground at some spots.
 pub type Marks = Map<Spot, Text>
+
+pub const relic_mark = "$"
 
 pub fn fences_and_finds(desert: Desert, atlas: Atlas) -> Marks {
   var marks = Marks()
@@ -33,6 +30,19 @@ pub fn close_up(frame: Frame, desert: Desert, atlas: Atlas, marks: Marks) -> Lis
     depth = desert.sand.depth(spot)
     marks.get(spot) else if depth == 0 { bare_ground(atlas, spot) } else { "{depth}" }
   })
+}
+
+// The mark for a relic is only explained if the frame has one.
+pub fn close_up_key(frame: Frame, marks: Marks) -> List<Text> {
+  var lines: List<Text> = [
+    "Numbers are feet of sand.  . bare ground  # street  | - fence",
+    "@ you  & explorer  W an open building  w a buried one",
+  ]
+  if marks.any((spot, mark) => mark == relic_mark and frame.has(spot)) {
+    lines.push("{relic_mark} a dropped relic")
+  }
+
+  lines
 }
 
 pub fn relief(desert: Desert, atlas: Atlas, marks: Marks) -> Text {

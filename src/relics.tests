@@ -1,4 +1,4 @@
-import ./games { Game, game_at_the_dyeworks, game_with_a_hauler, heard_by, new_game }
+import ./games { Game, game_at_the_dyeworks, game_with_a_hauler, heard_by, new_game, read_map }
 
 test "a relic is taken from inside its room, once, and for no paces" {
   var game = game_at_the_dyeworks()
@@ -80,6 +80,16 @@ test "a dropped relic is marked on the maps, until anyone takes it" {
   game.play_all("ann", ["go dyeworks", "enter"])
   expect game.play("ann", "take") fails :relic_gone
   expect not game.play("bo", "e").contains("$")
+}
+
+test "`look` only explains a relic's mark while its picture has one" {
+  var game = game_with_a_hauler()
+  game.play_all("ann", ["e 2", "drop"])
+  (line, is_shown) =
+    each(("look", false), ("e 6", true), ("e 7", false), ("n 6", true), ("n 7", false))
+  reply = game.play("ann", line)
+  expect read_map(reply).values().has("$") == is_shown
+  expect reply.contains("\n$ a dropped relic\n") == is_shown
 }
 
 test "a building or a fence hides a dropped relic's mark, and a bare street doesn't" {
