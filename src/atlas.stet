@@ -89,7 +89,7 @@ pub fn Atlas.record(edit self, sightings: [Sighting]) -> List<Discovery> {
 }
 
 // The atlas has all that was seen, and has gained nothing else.
-spec fn Atlas.adds_just(self, earlier: Atlas, sightings: [Sighting]) -> Bool {
+pub spec fn Atlas.adds_just(self, earlier: Atlas, sightings: [Sighting]) -> Bool {
   @clues == earlier.clues
     and every seen in sightings {
       every door in seen.doors { @finds.has(door.building) }

@@ -1,5 +1,14 @@
-// Lemmas for secrecy.stet that have to see inside a World.
+// Lemmas that have to see inside a World.
 part of world
+
+proof fn recording_stays_faithful(earlier: Atlas, later: Atlas, sightings: [Sighting], real: City) {
+  require is_faithful(earlier, real)
+  require later.keeps(earlier) and later.adds_just(earlier, sightings)
+  require every seen in sightings { cannot_mislead(seen, real) }
+  claim is_faithful(later, real)
+}
+
+// ## For secrecy.stet
 
 proof fn sightings_agree(one: World, other: World, lookout: Lookout) {
   require identical(one.desert, other.desert) and show_the_same(one, other, lookout.spot)

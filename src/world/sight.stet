@@ -41,49 +41,42 @@ pub fn World.survey(edit self, lookouts: [Lookout]) -> List<Discovery> {
   }
 
   sightings = @sightings(lookouts)
+  discoveries = @atlas.record(sightings)
 
-  prove every i, seen in sightings {
+  // The World's claims need the atlas to be as true to the city as it was.
+  proof recording_stays_faithful(old @atlas, @atlas, sightings, @city)
+  discoveries
+}
+
+fn World.sightings(self, lookouts: [Lookout]) -> List<Sighting> {
+  // Each has just the doors and streets that show to its lookout.
+  claim every i, seen in result {
     every building: Building {
       seen.doors.has(Place { building, spot: @city.door(building) })
         == truth.shows_door(@city, @desert.sand, building, lookouts[i].spot)
     }
   }
 
-  prove every i, seen in sightings {
+  claim every i, seen in result {
     every street in @city.streets {
       seen.streets.has(street) == truth.shows_street(@desert.sand, street, lookouts[i].spot)
     }
   }
 
-  prove every seen in sightings {
-    every building: Building {
-      if seen.searched.has(@city.door(building)) {
-        seen.doors.has(Place { building, spot: @city.door(building) })
-      }
-    }
-  }
+  claim every seen in result { cannot_mislead(seen, @city) }
 
-  discoveries = @atlas.record(sightings)
-  prove every building, find in @atlas.finds { find.door == @city.door(building) }
-  prove every building in Building.all {
-    @atlas.finds.has(building) or not (old @atlas).searched.has(@city.door(building))
-  }
-
-  prove every building in Building.all {
-    every seen in sightings {
-      @atlas.finds.has(building) or not seen.searched.has(@city.door(building))
-    }
-  }
-
-  prove every building in Building.all {
-    @atlas.finds.has(building) or not @atlas.searched.has(@city.door(building))
-  }
-
-  discoveries
+  lookouts.map(lookout => @sighting(lookout))
 }
 
-fn World.sightings(self, lookouts: [Lookout]) -> List<Sighting> {
-  lookouts.map(lookout => @sighting(lookout))
+// Each door is where it really is, and ground that would cross off a door's spot comes with the
+// door.
+spec fn cannot_mislead(seen: Sighting, real: City) -> Bool {
+  every door in seen.doors { door.spot == real.door(door.building) } and every building: Building {
+    spot = real.door(building)
+    if seen.searched.has(spot) or (seen.seen_thin.has(spot) and building.clearance >= 1) {
+      seen.doors.has(Place { building, spot })
+    }
+  }
 }
 
 fn World.sighting(self, lookout: Lookout) -> Sighting {
