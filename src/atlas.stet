@@ -175,6 +175,8 @@ pub fn Atlas.was_seen_without(self, building: Building, spot: Spot) -> Bool {
   @searched.has(spot) or (building.is_open_under(1) and @seen_thin.has(spot))
 }
 
+// A clue whose anchor is unfound has no spot to be measured from, so it rules nothing out. The game
+// only copies clues in found rooms, but this way the real site stays possible in any atlas.
 fn Atlas.fits(self, clue: Clue, spot: Spot) -> Bool {
   anchor = @finds.get(clue.anchor) else return true
   clue.holds(anchor.door, spot)
