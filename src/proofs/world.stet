@@ -37,15 +37,6 @@ pub fn surveys_agree(edit one: World, edit other: World, lookouts: [Lookout]) ->
   prove every lookout in lookouts {
     every room: Building {
       if truth.shows_door(one.city, one.desert.sand, room, lookout.spot) {
-        truth.doors_shown(one.city, one.desert.sand, lookout.spot)
-          .has(Place { building: room, spot: one.city.door(room) })
-      }
-    }
-  }
-
-  prove every lookout in lookouts {
-    every room: Building {
-      if truth.shows_door(one.city, one.desert.sand, room, lookout.spot) {
         one.walls_left(room).size == other.walls_left(room).size
       }
     }
