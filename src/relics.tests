@@ -1,4 +1,6 @@
-import ./games { Game, game_at_the_dyeworks, game_with_a_hauler, heard_by, new_game, read_map }
+import ./games {
+  Game, game_at_the_dyeworks, game_with_a_hauler, heard_by, new_game, read_map, solo_game,
+}
 
 test "a relic is taken from inside its room, once, and for no paces" {
   var game = game_at_the_dyeworks()
@@ -220,16 +222,23 @@ test "with fences, all 19 relics can be brought home, and everyone hears that on
   expect page.count(": home, brought by ann") == 19 and page.lines()[1..].is_sorted()
 }
 
+// In the README's practice game, the first two minutes are the hours 0 to 11.
 test "the README's walkthrough brings the Dyeworks relic home for 9 paces" {
-  var game = new_game(1)
-  game.pass_hours(each(0, 6, 11))
-  game.play_all("ann", [
-    "enter", "copy", "go 45 20", "fence", "go 51 20", "fence", "go 48 20", "fence",
-  ])
+  (first_fence, last_fence) = each((0, 0), (6, 6), (11, 11), (0, 11))
+  var game = solo_game(1, [])
+  game.pass_hours(first_fence)
+  _ = game.play("ann", "enter")
+  expect game.play("ann", "copy").contains("The Dyeworks lies 4 to 9 paces west of the Watchtower.")
+  game.play_all("ann", ["atlas dyeworks", "go 45 20", "forecast", "fence"])
+  game.pass_hours(last_fence - first_fence)
+  game.play_all("ann", ["go 51 20", "fence", "go 48 20", "fence"])
+
   while game.play("ann", "news").count("has swept") < 3 { game.pass_hours(1) }
+  expect game.play("ann", "news").contains("ann has found the Dyeworks! Its courtyard is at 44,21.")
+  game.pass_hours(each(0, 24))
 
   expect game.play("ann", "go dyeworks").contains("with 35 paces")
-  game.play_all("ann", ["enter", "take", "s 2"])
+  game.play_all("ann", ["enter", "copy", "take", "s 2"])
   expect game.play("ann", "e 7").contains("You are at 51,23, with 26 paces")
   _ = game.play("ann", "enter")
   expect game.play("ann", "drop").starts_with("The Dyeworks relic is home.")
