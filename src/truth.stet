@@ -1,5 +1,5 @@
-// What bearings, distances and sight mean to a player, as NOTES.md has them. The claims judge the
-// code by this, so it mustn't call that code, or share its constants.
+// What bearings, distances and sight mean to a player, as README.md and NOTES.md have them. The
+// claims judge the code by this, so it mustn't call that code, or share its constants.
 import ./buildings { Building }
 import ./city { City }
 import ./clues { Bearing, Clue, Place }
